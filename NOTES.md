@@ -1,0 +1,20 @@
+# Notes
+
+## Open questions about the spec
+- **May a variety fertilize itself?** The spec speaks of "a different variety", but leaves
+  compatibility to the table. For now the table decides: a variety that lists itself is served by
+  another tree of that variety. A tree is never its own donor.
+- **Does a cropping tree count as a donor?** For now it does, on the same terms as a pollinizer.
+- **Does a pollinizer need a donor?** For now it doesn't, since its spot is given up.
+- **Who decides which crop goes where?** For now the grower does, in the map. The planner only
+  chooses which of those spots to give up, and to which variety.
+
+## Rules that must always hold
+1. The donor that's named for a tree is another tree that's close enough, can fertilize it, and
+   blooms with it for long enough.
+2. A pairing is never used in reverse, and a variety with sterile pollen is never a donor.
+3. No cropping tree is overlooked: each has a donor named, or is listed as unserved.
+4. A tree is called unserved only if nothing in the layout serves it, and the reason is true.
+5. A plan changes my map only by turning cropping spots into pollinizers. Nothing is planted on an
+   unusable spot.
+6. No spot is given up for nothing: each new pollinizer is the only donor of some cropping tree.
