@@ -5,8 +5,15 @@ import time
 pub data Bloom { first: time.Date, last: time.Date }
   where first <= last, "the bloom ends before it begins"
 
+pub type Name = Text
+  where not it.is_blank() and is_printable(it), "must be some text with no control characters"
+
+// What stands for a variety in a map, where `.` and a leading `*` have other meanings.
+pub type Code = Text where is_code(it), "must be one word that doesn't begin with * or a period"
+
 pub data Variety {
-  name: Text,
+  name: Name,
+  code: Code,
   bloom: Bloom,
   // The names of the varieties that this one's pollen can fertilize. It says nothing of the
   // reverse.
@@ -18,6 +25,13 @@ pub type Days = Int where it >= 1, "must be at least 1"
 
 // Why one variety is no donor for another.
 pub type Mismatch = incompatible | sterile_pollen | short_bloom(shared_days: Int)
+
+fn is_printable(text: Str) -> Bool { not text.chars.any(c => c.is_unsafe_to_print()) }
+
+fn is_code(text: Str) -> Bool {
+  if text.is_empty() or text.starts_with("*") or text.starts_with(".") { return false }
+  is_printable(text) and not text.chars.any(c => c.is_space())
+}
 
 spec fn Bloom.includes(self, day: Int) -> Bool { @first.day_number() <= day <= @last.day_number() }
 

@@ -6,11 +6,16 @@ fn bloom(first: Str, last: Str) -> Bloom {
 }
 
 fn gala() -> Variety {
-  Variety { name: "Gala", bloom: bloom("2027-04-10", "2027-04-20") }
+  Variety { name: "Gala", code: "G", bloom: bloom("2027-04-10", "2027-04-20") }
 }
 
 fn crab() -> Variety {
-  Variety { name: "Crab", bloom: bloom("2027-04-18", "2027-04-30"), fertilizes: ["Gala"] }
+  Variety {
+    name: "Crab",
+    code: "C",
+    bloom: bloom("2027-04-18", "2027-04-30"),
+    fertilizes: ["Gala"],
+  }
 }
 
 test "shared bloom counts both its first day and its last" {
@@ -37,4 +42,9 @@ test "a day too few is a mismatch" { expect find_mismatch(crab(), gala(), 4) == 
 test "a sterile variety receives pollen, but gives none whatever the table says" {
   expect find_mismatch(crab(), Variety { ..gala(), has_sterile_pollen: true }, 3) is none
   expect find_mismatch(Variety { ..crab(), has_sterile_pollen: true }, gala(), 3) == :sterile_pollen
+}
+
+test "a code is one word that a map can't mistake for something else" {
+  expect is_code(each("G", "M.9", "É", "2"))
+  expect not is_code(each("", ".", "*G", "G 2", "G\t", "G\u{1b}"))
 }

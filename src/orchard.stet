@@ -1,0 +1,152 @@
+// An orchard: its grid, its varieties and what stands on each spot.
+import ./grid { Distance, Grid, Position }
+import ./varieties { Days, Variety, can_pollinate }
+
+// An orchard as a grower gives it, before it's been checked.
+pub data Description {
+  row_spacing: Distance,
+  tree_spacing: Distance,
+  max_distance: Distance,
+  min_shared_days: Days,
+  varieties: List<Variety>,
+  // A line for each row, with a word for each spot: a variety's code for a cropping tree, `*` and a
+  // code for a pollinizer, or `.` for an unusable spot.
+  map: List<Text>,
+}
+
+// What's wrong with a Description. Rows and spots count from 1 here, as the grower counts them.
+pub type Problem =
+  | repeated_name(name: Text)
+  | repeated_code(code: Text)
+  | unknown_receiver(donor: Text, receiver: Text)
+  | empty_map
+  | uneven_row(row: Int, spot_count: Int, expected: Int)
+  | unknown_code(row: Int, spot: Int, code: Text)
+
+Problem is Shown {
+  fn text(self) -> Text {
+    match self {
+      :repeated_name(name) => "two varieties are named {name}"
+      :repeated_code(code) => "two varieties have the code {code}"
+      :unknown_receiver(donor, receiver) =>
+        "{donor} fertilizes \"{receiver}\", which isn't a variety"
+      :empty_map => "the map has no spots"
+      :uneven_row(row, spot_count, expected) =>
+        "row {row} has {spot_count.with_noun("spot", "spots")}, but row 1 has {expected}"
+      :unknown_code(row, spot, code) => "row {row}, spot {spot}: no variety has the code \"{code}\""
+    }
+  }
+}
+
+// A position in an orchard's list of varieties.
+pub type VarietyId = Size
+
+pub type Spot = unusable | crop(VarietyId) | pollinizer(VarietyId)
+
+pub fn Spot.variety(self) -> VarietyId? {
+  match self {
+    :unusable => none
+    :crop(variety) | :pollinizer(variety) => variety
+  }
+}
+
+pub type Orchard {
+  pub readonly grid: Grid,
+  pub readonly min_shared_days: Days,
+  pub readonly varieties: List<Variety>,
+  pub readonly rows: List<List<Spot>>,
+}
+  claim @rows.size == @grid.row_count
+  claim every row in @rows { row.size == @grid.column_count }
+
+pub fn Orchard.new(description: Description) -> Orchard {
+  check_varieties(description.varieties)
+  rows = read_map(description.map, description.varieties)
+  column_count = rows.first()?.size else 0
+  if rows.find_where(row => row.size != column_count) is some(index) {
+    fail Problem.uneven_row(index + 1, rows[index].size, column_count)
+  }
+
+  if column_count == 0 { fail Problem.empty_map }
+
+  grid = Grid {
+    row_count: rows.size,
+    column_count,
+    row_spacing: description.row_spacing,
+    tree_spacing: description.tree_spacing,
+    max_distance: description.max_distance,
+  }
+
+  Orchard {
+    grid,
+    min_shared_days: description.min_shared_days,
+    varieties: description.varieties,
+    rows,
+  }
+}
+
+fn check_varieties(varieties: [Variety]) {
+  var names = Set<Text>(), codes = Set<Text>()
+  for variety in varieties {
+    if names.has(variety.name) { fail Problem.repeated_name(variety.name) }
+    if codes.has(variety.code) { fail Problem.repeated_code(variety.code) }
+    names.add(variety.name)
+    codes.add(variety.code)
+  }
+
+  for donor in varieties {
+    for receiver in donor.fertilizes {
+      if not names.has(receiver) { fail Problem.unknown_receiver(donor.name, receiver) }
+    }
+  }
+}
+
+fn read_map(map: [Text], varieties: [Variety]) -> List<List<Spot>> {
+  var rows = List<List<Spot>>()
+  for line in map {
+    var row = List<Spot>()
+    for word in line.words() {
+      if word == "." {
+        row.push(:unusable)
+        continue
+      }
+
+      code = word.trim_prefix("*")
+      id = varieties.find_where(variety => variety.code == code)
+        else fail Problem.unknown_code(rows.size + 1, row.size + 1, code)
+      row.push(if word.starts_with("*") { :pollinizer(id) } else { :crop(id) })
+    }
+
+    rows.push(row)
+  }
+
+  rows
+}
+
+pub fn Orchard.spot(self, at: Position) -> Spot { @rows[at.row][at.column] }
+
+// Returns the map in the form that a Description has it, with its columns lined up.
+pub fn Orchard.map(self) -> List<Text> {
+  width = 1 + (@varieties.map(variety => variety.code.char_count()).max() else 1)
+  @rows.map(row => row.map(spot => @word_for(spot).pad_start(width)).join(" "))
+}
+
+fn Orchard.word_for(self, spot: Spot) -> Text {
+  match spot {
+    :unusable => "."
+    :crop(id) => @varieties[id].code
+    :pollinizer(id) => "*{@varieties[id].code}"
+  }
+}
+
+// Returns a Description from which `Orchard.new` makes this orchard again.
+pub fn Orchard.describe(self) -> Description {
+  Description {
+    row_spacing: @grid.row_spacing,
+    tree_spacing: @grid.tree_spacing,
+    max_distance: @grid.max_distance,
+    min_shared_days: @min_shared_days,
+    varieties: @varieties,
+    map: @map(),
+  }
+}

@@ -1,0 +1,41 @@
+import ./samples { apple_orchard, apples, at, describe_apples }
+
+test "a map has cropping trees, pollinizers and unusable spots" {
+  orchard = apple_orchard(["G  *C .", " J\tJ *G "])
+  expect orchard.grid.row_count == 2 and orchard.grid.column_count == 3
+  expect orchard.rows
+    == [[:crop(0), :pollinizer(2), :unusable], [:crop(1), :crop(1), :pollinizer(0)]]
+  expect orchard.spot(at(1, 2)) == :pollinizer(0)
+}
+
+test "a map is written with its columns lined up, and reads back" {
+  orchard = apple_orchard(["G *C .", "J J *G"])
+  expect orchard.map() == [" G *C  .", " J  J *G"]
+  expect Orchard.new(orchard.describe()) == orchard
+}
+
+test "a bad map is refused" {
+  expect apple_orchard([]) fails Problem.empty_map
+  expect apple_orchard(["", " "]) fails Problem.empty_map
+  expect apple_orchard(["G G", "G"]) fails Problem.uneven_row(2, 1, 2)
+  expect apple_orchard(["", "G"]) fails Problem.uneven_row(2, 1, 0)
+  expect apple_orchard(["G G G", "G G *X"]) fails Problem.unknown_code(2, 3, "X")
+  expect apple_orchard(["*"]) fails Problem.unknown_code(1, 1, "")
+  expect apple_orchard(["**G"]) fails Problem.unknown_code(1, 1, "*G")
+}
+
+fn with_variety(take extra: Variety) -> Orchard {
+  Orchard.new(Description { ..describe_apples(["G"]), varieties: apples() + [extra] })
+}
+
+test "varieties that can't be told apart, and pairings with no variety, are refused" {
+  gala = apples()[0]
+  expect with_variety(Variety { ..gala, code: "X" }) fails Problem.repeated_name("Gala")
+  expect with_variety(Variety { ..gala, name: "Cox" }) fails Problem.repeated_code("G")
+  expect with_variety(Variety {
+    ..gala,
+    name: "Cox",
+    code: "X",
+    fertilizes: ["gala"],
+  }) fails Problem.unknown_receiver("Cox", "gala")
+}
