@@ -1,6 +1,6 @@
 // An orchard: its grid, its varieties and what stands on each spot.
 import ./grid { Distance, Grid, Position }
-import ./varieties { Days, Variety, can_pollinate }
+import ./varieties { Days, Variety, can_pollinate, find_mismatch }
 
 // An orchard as a grower gives it, before it's been checked.
 pub data Description {
@@ -55,9 +55,27 @@ pub type Orchard {
   pub readonly min_shared_days: Days,
   pub readonly varieties: List<Variety>,
   pub readonly rows: List<List<Spot>>,
+  suitable_donors: List<List<Bool>>,  // by receiver, and then by donor
 }
   claim @rows.size == @grid.row_count
   claim every row in @rows { row.size == @grid.column_count }
+  claim every row in @rows {
+    every spot in row { is_known(spot, @varieties.size) }
+  }
+  claim is_donor_table(@suitable_donors, @varieties, @min_shared_days)
+
+spec fn is_known(spot: Spot, variety_count: Int) -> Bool {
+  if spot.variety() is some(id) { id < variety_count } else { true }
+}
+
+spec fn is_donor_table(table: [List<Bool>], varieties: [Variety], min_shared_days: Int) -> Bool {
+  table.size == varieties.size and every receiver in 0..varieties.size {
+    table[receiver].size == varieties.size and every donor in 0..varieties.size {
+      table[receiver][donor]
+        == can_pollinate(varieties[donor], varieties[receiver], min_shared_days)
+    }
+  }
+}
 
 pub fn Orchard.new(description: Description) -> Orchard {
   check_varieties(description.varieties)
@@ -82,7 +100,16 @@ pub fn Orchard.new(description: Description) -> Orchard {
     min_shared_days: description.min_shared_days,
     varieties: description.varieties,
     rows,
+    suitable_donors: make_donor_table(description.varieties, description.min_shared_days),
   }
+}
+
+fn make_donor_table(varieties: [Variety], min_shared_days: Days) -> List<List<Bool>> {
+  claim is_donor_table(result, varieties, min_shared_days)
+
+  varieties.map(receiver => {
+    varieties.map(donor => find_mismatch(donor, receiver, min_shared_days) is none)
+  })
 }
 
 fn check_varieties(varieties: [Variety]) {
@@ -102,6 +129,12 @@ fn check_varieties(varieties: [Variety]) {
 }
 
 fn read_map(map: [Text], varieties: [Variety]) -> List<List<Spot>> {
+  claim if succeeds {
+    every row in result {
+      every spot in row { is_known(spot, varieties.size) }
+    }
+  }
+
   var rows = List<List<Spot>>()
   for line in map {
     var row = List<Spot>()
@@ -124,6 +157,24 @@ fn read_map(map: [Text], varieties: [Variety]) -> List<List<Spot>> {
 }
 
 pub fn Orchard.spot(self, at: Position) -> Spot { @rows[at.row][at.column] }
+
+// Whether `donor` is compatible with `receiver`, has fertile pollen and shares enough bloom.
+pub fn Orchard.suits(self, donor: VarietyId, receiver: VarietyId) -> Bool {
+  require donor < @varieties.size, receiver < @varieties.size
+  claim result == can_pollinate(@varieties[donor], @varieties[receiver], @min_shared_days)
+
+  @suitable_donors[receiver][donor]
+}
+
+// Returns the varieties that would serve `receiver`, if they stood close enough.
+pub fn Orchard.donors_for(self, receiver: VarietyId) -> List<VarietyId> {
+  var donors = List<VarietyId>()
+  for donor in 0..@varieties.size {
+    if @suits(donor, receiver) { donors.push(donor) }
+  }
+
+  donors
+}
 
 // Returns the map in the form that a Description has it, with its columns lined up.
 pub fn Orchard.map(self) -> List<Text> {

@@ -1,0 +1,114 @@
+// Checks a layout: names a donor for each cropping tree, or lists the tree as unserved.
+import ./grid { Position }
+import ./orchard { Orchard, VarietyId }
+import ./varieties { can_pollinate }
+
+pub data Served { tree: Position, donor: Position }
+pub data Unserved { tree: Position }
+
+// Each list is in the map's order.
+pub data Survey { served: List<Served>, unserved: List<Unserved> }
+
+pub spec fn is_cropping(orchard: Orchard, at: Position) -> Bool {
+  orchard.grid.has(at) and orchard.rows[at.row][at.column] is :crop(_)
+}
+
+// The rule that the whole library is about.
+pub spec fn serves(orchard: Orchard, donor: Position, tree: Position) -> Bool {
+  orchard.grid.has(donor)
+    and orchard.grid.has(tree)
+    and donor != tree
+    and orchard.grid.is_close(donor, tree)
+    and orchard.rows[tree.row][tree.column] is :crop(receiver)
+    and orchard.rows[donor.row][donor.column].variety() is some(giver)
+    and can_pollinate(
+      orchard.varieties[giver],
+      orchard.varieties[receiver],
+      orchard.min_shared_days,
+    )
+}
+
+spec fn has_no_donor(orchard: Orchard, tree: Position) -> Bool {
+  is_cropping(orchard, tree) and every donor: Position { not serves(orchard, donor, tree) }
+}
+
+spec fn Survey.mentions(self, tree: Position) -> Bool {
+  @served.any(entry => entry.tree == tree) or @unserved.any(entry => entry.tree == tree)
+}
+
+// Every entry is right, and no cropping tree before this spot in the map's order is left out.
+spec fn Survey.is_true_up_to(self, orchard: Orchard, row: Int, column: Int) -> Bool {
+  (every entry in @served { serves(orchard, entry.donor, entry.tree) })
+    and (every entry in @unserved { has_no_donor(orchard, entry.tree) })
+    and every tree: Position {
+      if is_cropping(orchard, tree) and is_before(tree, row, column) { @mentions(tree) }
+    }
+}
+
+pub spec fn Survey.is_true_of(self, orchard: Orchard) -> Bool {
+  @is_true_up_to(orchard, orchard.grid.row_count, 0)
+}
+
+spec fn is_before(at: Position, row: Int, column: Int) -> Bool {
+  at.row < row or (at.row == row and at.column < column)
+}
+
+spec fn has_no_donor_before(orchard: Orchard, tree: Position, row: Int, column: Int) -> Bool {
+  every donor: Position {
+    if is_before(donor, row, column) { not serves(orchard, donor, tree) }
+  }
+}
+
+// Whether every cropping tree has a donor.
+pub fn Survey.is_full(self) -> Bool { @unserved.is_empty() }
+
+pub fn check(orchard: Orchard) -> Survey {
+  claim result.is_true_of(orchard)
+
+  var survey = Survey { served: [], unserved: [] }
+  for row in 0..orchard.grid.row_count {
+    invariant survey.is_true_up_to(orchard, row, 0)
+
+    for column in 0..orchard.grid.column_count {
+      invariant survey.is_true_up_to(orchard, row, column)
+
+      tree = Position { row, column }
+      :crop(receiver) = orchard.spot(tree) else continue
+      if nearest_donor(orchard, tree, receiver) is some(donor) {
+        survey.served.push(Served { tree, donor })
+      } else {
+        survey.unserved.push(Unserved { tree })
+      }
+    }
+  }
+
+  survey
+}
+
+// Of two that are equally near, returns the first in the map's order.
+fn nearest_donor(orchard: Orchard, tree: Position, receiver: VarietyId) -> Position? {
+  proved require orchard.grid.has(tree) and orchard.rows[tree.row][tree.column] == :crop(receiver)
+  claim if result is some(donor) {
+    serves(orchard, donor, tree)
+  } else {
+    has_no_donor(orchard, tree)
+  }
+
+  window = orchard.grid.window(tree)
+  var nearest: Position? = none, least = 0
+  for row in window.first_row..window.end_row {
+    invariant nearest is not none or has_no_donor_before(orchard, tree, row, 0)
+
+    for column in window.first_column..window.end_column {
+      invariant nearest is not none or has_no_donor_before(orchard, tree, row, column)
+
+      donor = Position { row, column }
+      giver = orchard.spot(donor).variety() else continue
+      if donor == tree or not orchard.suits(giver, receiver) { continue }
+      squared = orchard.grid.squared_distance(donor, tree) else continue
+      if nearest is none or squared < least { (nearest, least) = (donor, squared) }
+    }
+  }
+
+  nearest
+}

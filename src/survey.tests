@@ -1,0 +1,31 @@
+import ./samples { apple_orchard, at }
+
+fn unserved_trees(take map: List<Text>) -> List<Position> {
+  check(apple_orchard(map)).unserved.map(entry => entry.tree)
+}
+
+test "a pollinizer serves the trees in its reach, and needs no donor itself" {
+  survey = check(apple_orchard(["G *C G G"]))
+  expect survey.served
+    == [Served { tree: at(0, 0), donor: at(0, 1) }, Served { tree: at(0, 2), donor: at(0, 1) }]
+  expect survey.unserved.map(entry => entry.tree) == [at(0, 3)]
+  expect not survey.is_full()
+  expect check(apple_orchard(["G *C G"])).is_full()
+}
+
+test "a cropping tree is a donor too, but only the way that the table says" {
+  expect unserved_trees(["R F"]) == [at(0, 0)]
+  expect unserved_trees(["C G J"]) == [at(0, 0)]
+}
+
+test "sterile pollen and a short bloom serve nobody" {
+  expect unserved_trees(["G *J"]) == [at(0, 0)]
+  expect unserved_trees(["G *R"]) == [at(0, 0)]
+}
+
+test "the nearest donor is named, and the first of two that tie" {
+  expect check(apple_orchard(["*C . G *C"], 3)).served[0].donor == at(0, 3)
+  expect check(apple_orchard(["*C G *C"], 3)).served[0].donor == at(0, 0)
+}
+
+test "pollen crosses an unusable spot" { expect check(apple_orchard(["G . *C"], 2)).is_full() }
