@@ -1,6 +1,7 @@
 // Orchards for the tests of several modules.
+import random
 import time
-import ./grid { Distance, Position }
+import ./grid { Distance, Length, Position }
 import ./orchard { Description, Orchard }
 import ./varieties { Bloom, Code, Name, Variety }
 
@@ -45,4 +46,58 @@ pub fn describe_apples(take map: List<Text>, max_distance: Distance = 1) -> Desc
 
 pub fn apple_orchard(take map: List<Text>, max_distance: Distance = 1) -> Orchard {
   Orchard.new(describe_apples(map, max_distance))
+}
+
+// Draws an orchard of up to four varieties, with any pairings, blooms, spacing and map.
+pub fn random_description(seed: u32, max_rows: Int, max_columns: Int) -> Description {
+  var rng = random.new(seed)
+  names: List<Text> = ["A", "B", "C", "D"].first_items(rng.between(1, 4)).map(name => Text(name))
+  var varieties = List<Variety>()
+  for name in names {
+    first = rng.between(1, 5)
+    bloom = april(first, first + rng.below(9))
+    var fertilizes = List<Text>()
+    for receiver in names {
+      if rng.chance(if receiver == name { 0.1 } else { 0.7 }) { fertilizes.push(receiver) }
+    }
+
+    varieties.push(Variety {
+      name,
+      code: name,
+      bloom,
+      fertilizes,
+      has_sterile_pollen: rng.chance(0.15),
+    })
+  }
+
+  crop_count = rng.between(1, names.size)
+  unusable_share = F64(rng.below(3)) * 0.2
+  pollinizer_share = F64(rng.below(2)) * 0.1
+  column_count = rng.between(1, max_columns)
+  var map = List<Text>()
+  for _ in 0..rng.between(1, max_rows) {
+    var line = ""
+    for _ in 0..column_count {
+      line.add(
+        if rng.chance(unusable_share) {
+          " ."
+        } else if rng.chance(pollinizer_share) {
+          " *{names[rng.below(names.size)]}"
+        } else {
+          " {names[rng.below(crop_count)]}"
+        }
+      )
+    }
+
+    map.push(line)
+  }
+
+  Description {
+    row_spacing: Length.units(rng.between(2, 4) * 500),
+    tree_spacing: Length.units(rng.between(2, 4) * 500),
+    max_distance: Length.units(rng.between(3, 7) * 500),
+    min_shared_days: rng.between(1, 3),
+    varieties,
+    map,
+  }
 }

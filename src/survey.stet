@@ -1,10 +1,11 @@
-// Checks a layout: names a donor for each cropping tree, or lists the tree as unserved.
+// Checks a layout: names a donor for each cropping tree, or says why it has none.
 import ./grid { Position }
 import ./orchard { Orchard, VarietyId }
+import ./reasons { Reason, explain }
 import ./varieties { can_pollinate }
 
 pub data Served { tree: Position, donor: Position }
-pub data Unserved { tree: Position }
+pub data Unserved { tree: Position, reason: Reason }
 
 // Each list is in the map's order.
 pub data Survey { served: List<Served>, unserved: List<Unserved> }
@@ -77,7 +78,7 @@ pub fn check(orchard: Orchard) -> Survey {
       if nearest_donor(orchard, tree, receiver) is some(donor) {
         survey.served.push(Served { tree, donor })
       } else {
-        survey.unserved.push(Unserved { tree })
+        survey.unserved.push(Unserved { tree, reason: explain(orchard, tree, receiver) })
       }
     }
   }

@@ -1,4 +1,5 @@
-import ./samples { apple_orchard, at }
+import ./model { Model }
+import ./samples { apple_orchard, at, describe_apples, random_description }
 
 fn unserved_trees(take map: List<Text>) -> List<Position> {
   check(apple_orchard(map)).unserved.map(entry => entry.tree)
@@ -29,3 +30,15 @@ test "the nearest donor is named, and the first of two that tie" {
 }
 
 test "pollen crosses an unusable spot" { expect check(apple_orchard(["G . *C"], 2)).is_full() }
+
+test "a tree is not its own donor, even if its variety fertilizes itself" {
+  var description = describe_apples(["G G . G"])
+  description.varieties[0].fertilizes.push("Gala")
+  expect check(Orchard.new(description)).unserved
+    == [Unserved { tree: at(0, 3), reason: :isolated }]
+}
+
+test "donors and reasons match the model" (seed: u32) {
+  description = random_description(seed, 6, 7)
+  expect check(Orchard.new(description)) == Model.new(description).survey()
+}

@@ -1,0 +1,84 @@
+// The spec's rules, worked out slowly from a Description. It calls none of the library's code.
+import ./grid { Position }
+import ./orchard { Description }
+import ./reasons { Reason, Rejection }
+import ./survey { Served, Survey, Unserved }
+import ./varieties { Mismatch }
+
+pub data Tree { at: Position, variety: Size, is_cropping: Bool }
+pub data Model { description: Description, trees: List<Tree> }
+
+pub fn Model.new(description: Description) -> Model {
+  var trees = List<Tree>()
+  for row, line in description.map {
+    for column, word in line.words().list() {
+      for variety, entry in description.varieties {
+        if word == entry.code or word == "*{entry.code}" {
+          trees.push(Tree {
+            at: Position { row, column },
+            variety,
+            is_cropping: word == entry.code,
+          })
+        }
+      }
+    }
+  }
+
+  Model { description, trees }
+}
+
+fn Model.mismatch(self, donor: Size, receiver: Size) -> Mismatch? {
+  from = @description.varieties[donor]
+  to = @description.varieties[receiver]
+  if not from.fertilizes.has(to.name) { return :incompatible }
+  if from.has_sterile_pollen { return :sterile_pollen }
+  days =
+    from.bloom.first.through(from.bloom.last).count(day => to.bloom.first <= day <= to.bloom.last)
+  if days < @description.min_shared_days { :short_bloom(days) } else { none }
+}
+
+fn Model.squared_distance(self, a: Tree, b: Tree) -> Int {
+  ((a.at.row - b.at.row) * @description.row_spacing.units).pow(2)
+    + ((a.at.column - b.at.column) * @description.tree_spacing.units).pow(2)
+}
+
+fn Model.neighbors(self, tree: Tree) -> List<Tree> {
+  limit = @description.max_distance.units.pow(2)
+  @trees.filter(other => other.at != tree.at and @squared_distance(tree, other) <= limit)
+}
+
+pub fn Model.donors(self, tree: Tree) -> List<Tree> {
+  @neighbors(tree).filter(other => @mismatch(other.variety, tree.variety) is none)
+}
+
+fn Model.reason(self, tree: Tree) -> Reason {
+  var rejections = List<Rejection>()
+  for variety in 0..@description.varieties.size {
+    if @mismatch(variety, tree.variety) is some(mismatch) {
+      rejections.push(Rejection { variety, mismatch })
+    }
+  }
+
+  if rejections.size == @description.varieties.size {
+    return :no_suitable_variety(rejections.filter(each => each.mismatch != :incompatible))
+  }
+
+  neighbors = @neighbors(tree)
+  if neighbors.is_empty() { return :isolated }
+  :no_donor_in_reach(
+    rejections.filter(each => neighbors.any(other => other.variety == each.variety))
+  )
+}
+
+pub fn Model.survey(self) -> Survey {
+  var survey = Survey { served: [], unserved: [] }
+  for tree in @trees.filter(each => each.is_cropping) {
+    if @donors(tree).min_by(donor => @squared_distance(tree, donor)) is some(donor) {
+      survey.served.push(Served { tree: tree.at, donor: donor.at })
+    } else {
+      survey.unserved.push(Unserved { tree: tree.at, reason: @reason(tree) })
+    }
+  }
+
+  survey
+}
