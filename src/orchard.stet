@@ -158,6 +158,10 @@ fn read_map(map: [Text], varieties: [Variety]) -> List<List<Spot>> {
 
 pub fn Orchard.spot(self, at: Position) -> Spot { @rows[at.row][at.column] }
 
+pub fn Orchard.count_spots(self, matches: fn(Spot) -> Bool) -> Int {
+  @rows.sum(row => row.count(matches))
+}
+
 // Whether `donor` is compatible with `receiver`, has fertile pollen and shares enough bloom.
 pub fn Orchard.suits(self, donor: VarietyId, receiver: VarietyId) -> Bool {
   require donor < @varieties.size, receiver < @varieties.size
@@ -182,7 +186,8 @@ pub fn Orchard.map(self) -> List<Text> {
   @rows.map(row => row.map(spot => @word_for(spot).pad_start(width)).join(" "))
 }
 
-fn Orchard.word_for(self, spot: Spot) -> Text {
+// Returns what stands for the spot in a map.
+pub fn Orchard.word_for(self, spot: Spot) -> Text {
   match spot {
     :unusable => "."
     :crop(id) => @varieties[id].code

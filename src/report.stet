@@ -1,0 +1,109 @@
+// Words a survey for a grower. Rows and spots count from 1.
+import unicode
+import ./grid { Position }
+import ./orchard { Orchard, VarietyId }
+import ./reasons { Reason, Rejection }
+import ./survey { Served, Survey, Unserved }
+import ./varieties { shared_days }
+
+// The long list comes first, so that what needs attention is left on the screen.
+pub fn describe(orchard: Orchard, survey: Survey) -> Text {
+  sections = [
+    section("Donors", survey.served.map(entry => served_line(orchard, entry))),
+    "Layout (* pollinizer, . unusable, ! unserved)\n{draw_map(orchard, survey)}",
+    count_varieties(orchard),
+    section("Unserved", survey.unserved.map(entry => unserved_line(orchard, entry))),
+    summarize(orchard, survey),
+  ]
+
+  sections.filter(text => not text.is_empty()).join("\n")
+}
+
+fn section(title: Str, lines: [Text]) -> Text {
+  if lines.is_empty() { "" } else { "{title}\n{lines.join("\n")}\n" }
+}
+
+fn variety_at(orchard: Orchard, at: Position) -> VarietyId {
+  orchard.spot(at).variety() else panic("a survey only mentions trees")
+}
+
+fn name_tree(orchard: Orchard, at: Position) -> Text {
+  "{orchard.varieties[variety_at(orchard, at)].name} at row {at.row + 1}, spot {at.column + 1}"
+}
+
+fn served_line(orchard: Orchard, entry: Served) -> Text {
+  distance = orchard.grid.distance(entry.tree, entry.donor) else panic("a donor is in reach")
+  days = shared_days(
+    orchard.varieties[variety_at(orchard, entry.tree)].bloom,
+    orchard.varieties[variety_at(orchard, entry.donor)].bloom,
+  )
+
+  facts = "{distance.text().without_trailing_zeros()} away, {days.with_noun("day", "days")} of shared bloom"
+  "{name_tree(orchard, entry.tree)}: {name_tree(orchard, entry.donor)} ({facts})"
+}
+
+fn unserved_line(orchard: Orchard, entry: Unserved) -> Text {
+  receiver = variety_at(orchard, entry.tree)
+  "{name_tree(orchard, entry.tree)}: {word_reason(orchard, receiver, entry.reason)}"
+}
+
+fn word_reason(orchard: Orchard, receiver: VarietyId, reason: Reason) -> Text {
+  match reason {
+    :no_suitable_variety(rejections) if rejections.is_empty() =>
+      "no variety is listed as fertilizing it."
+    :no_suitable_variety(rejections) =>
+      "no variety can pollinate it: {word_rejections(orchard, rejections)}."
+    :isolated => "there is no other usable spot in reach."
+    :no_donor_in_reach(rejections) => {
+      wanted = orchard.donors_for(receiver).map(id => orchard.varieties[id].name).join(" or ")
+      "there is no {wanted} in reach, and {word_rejections(orchard, rejections)}."
+    }
+  }
+}
+
+fn word_rejections(orchard: Orchard, rejections: [Rejection]) -> Text {
+  rejections
+    .map(rejection => {
+      name = orchard.varieties[rejection.variety].name
+      match rejection.mismatch {
+        :incompatible => "{name} can't fertilize it"
+        :sterile_pollen => "{name} has sterile pollen"
+        :short_bloom(days) => "{name} shares {days} of the {orchard.min_shared_days.with_noun("day", "days")} of bloom needed"
+      }
+    })
+    .join("; ")
+}
+
+fn draw_map(orchard: Orchard, survey: Survey) -> Text {
+  var words = orchard.rows.map(row => row.map(spot => orchard.word_for(spot)))
+  for entry in survey.unserved { words[entry.tree.row][entry.tree.column].insert(0, "!") }
+
+  column_count = orchard.grid.column_count
+  var lines: List<List<Text>> = [[""] + List.filled_by(column_count, column => "{column + 1}")]
+  for index, row in words { lines.push(["{index + 1}"] + row) }
+  unicode.format_table(lines, List.filled(column_count + 1, unicode.Align.right))
+}
+
+fn count_varieties(orchard: Orchard) -> Text {
+  var lines: List<List<Text>> = [["Variety", "Code", "Cropping", "Pollinizers"]]
+  for id, variety in orchard.varieties {
+    cropping = orchard.count_spots(spot => spot == :crop(id))
+    pollinizers = orchard.count_spots(spot => spot == :pollinizer(id))
+    lines.push([variety.name, variety.code, "{cropping}", "{pollinizers}"])
+  }
+
+  unicode.format_table(lines, [:left, :left, :right, :right])
+}
+
+fn summarize(orchard: Orchard, survey: Survey) -> Text {
+  usable = orchard.count_spots(spot => spot != :unusable)
+  pollinizers = orchard.count_spots(spot => spot is :pollinizer(_))
+  cropping = survey.served.size + survey.unserved.size
+  verdict = if survey.is_full() {
+    "Every cropping tree has a donor."
+  } else {
+    "Unserved: {survey.unserved.size} of {cropping.with_noun("cropping tree", "cropping trees")}."
+  }
+
+  "Pollinizers: {pollinizers} of {usable.with_noun("usable spot", "usable spots")}.\n{verdict}\n"
+}

@@ -1,0 +1,47 @@
+import ./samples { apple_orchard }
+import ./survey { check }
+
+fn report_on(take map: List<Text>) -> Text {
+  orchard = apple_orchard(map)
+  describe(orchard, check(orchard))
+}
+
+test "a report has the donors, the map, the counts and each kind of reason" {
+  expect report_on(["*C G J . F", "J . . C .", "G R . . ."]) == """
+    Donors
+    Gala at row 1, spot 2: Crab at row 1, spot 1 (1 away, 4 days of shared bloom)
+    Jonagold at row 1, spot 3: Gala at row 1, spot 2 (1 away, 9 days of shared bloom)
+    Jonagold at row 2, spot 1: Gala at row 3, spot 1 (1 away, 9 days of shared bloom)
+
+    Layout (* pollinizer, . unusable, ! unserved)
+        1   2  3   4   5
+    1  *C   G  J   .  !F
+    2   J   .  .  !C   .
+    3  !G  !R  .   .   .
+
+    Variety   Code  Cropping  Pollinizers
+    Gala      G            2            0
+    Jonagold  J            2            0
+    Crab      C            1            1
+    Rome      R            1            0
+    Fuji      F            1            0
+
+    Unserved
+    Fuji at row 1, spot 5: there is no other usable spot in reach.
+    Crab at row 2, spot 4: no variety is listed as fertilizing it.
+    Gala at row 3, spot 1: there is no Crab in reach, and Jonagold has sterile pollen; Rome shares 2 of the 3 days of bloom needed.
+    Rome at row 3, spot 2: no variety can pollinate it: Jonagold has sterile pollen.
+
+    Pollinizers: 1 of 8 usable spots.
+    Unserved: 4 of 7 cropping trees.
+
+    """
+}
+
+test "a full layout has no list of unserved trees" {
+  report = report_on(["*C G"])
+  expect report.ends_with(
+    "\n\nPollinizers: 1 of 2 usable spots.\nEvery cropping tree has a donor.\n"
+  )
+  expect not report.contains("Unserved")
+}
