@@ -1,4 +1,5 @@
 // An orchard: its grid, its varieties and what stands on each spot.
+import json { Json }
 import ./grid { Distance, Grid, Position }
 import ./varieties { Days, Variety, can_pollinate, find_mismatch }
 
@@ -13,6 +14,8 @@ pub data Description {
   // code for a pollinizer, or `.` for an unusable spot.
   map: List<Text>,
 }
+
+Description is Json
 
 // What's wrong with a Description. Rows and spots count from 1 here, as the grower counts them.
 pub type Problem =

@@ -1,0 +1,36 @@
+import ./orchard { Problem }
+
+const example: [u8] = embed "../examples/apples.json"
+
+fn decode_with(from: Str, to: Str) -> Orchard { decode(example.replace(from, to)) }
+
+fn refusal(from: Str, to: Str) -> Text {
+  _ = decode_with(from, to) catch e { return "{e}" }
+  "accepted"
+}
+
+test "every part of the example is read" {
+  orchard = decode(example)
+  expect orchard.grid.row_count == 6 and orchard.grid.column_count == 10
+  expect orchard.grid.row_spacing.units == 4500 and orchard.grid.tree_spacing.units == 3000
+  expect orchard.grid.max_distance.units == 7000 and orchard.min_shared_days == 4
+  expect orchard.varieties.map(variety => variety.has_sterile_pollen) == [false, true, false]
+  expect orchard.donors_for(0) == [2] and orchard.donors_for(1) == [0, 2]
+}
+
+test "a mistake in a file is refused, with where and why" {
+  expect refusal("has_sterile_pollen", "sterile")
+    == `"varieties[1]": line 17: the name at column 7 isn't allowed here`
+  expect refusal("4.5", "0") == `"row_spacing": must be above 0 and at most 1,000,000`
+  expect refusal("4.5", "1000000.001") == `"row_spacing": must be above 0 and at most 1,000,000`
+  expect refusal("4.5", "4.5001") == `"row_spacing": must have at most 3 digits after the point`
+  expect refusal(`days": 4`, `days": 0`) == `"min_shared_days": must be at least 1`
+  expect refusal("04-24", "04-13") == `"varieties[0].bloom": the bloom ends before it begins`
+  expect refusal("04-24", "04-31")
+    == `"varieties[0].bloom.last": must be a date, such as 2026-01-02`
+  expect refusal(`"code": "G"`, `"code": "*"`)
+    == `"varieties[0].code": must be one word that doesn't begin with * or a period`
+  expect refusal(`"name": "Gala"`, `"name": "Ga\u001bla"`)
+    == `"varieties[0].name": must be some text with no control characters`
+  expect decode_with("J . .\"", "J .\"") fails Problem.uneven_row(6, 9, 10)
+}
