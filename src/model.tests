@@ -82,3 +82,13 @@ pub fn Model.survey(self) -> Survey {
 
   survey
 }
+
+// Counts the unserved trees that some variety would suit.
+pub fn Model.count_unserved_with_hope(self) -> Int {
+  @survey().unserved.count(entry => entry.reason is not :no_suitable_variety(_))
+}
+
+// Counts the cropping trees whose only donor stands at `spot`.
+pub fn Model.count_dependents(self, spot: Position) -> Int {
+  @trees.count(tree => tree.is_cropping and @donors(tree).map(donor => donor.at) == [spot])
+}

@@ -1,0 +1,144 @@
+// A layout that's being worked on. It keeps count of who serves whom, so that a change to one spot
+// costs only a visit to the spots in its reach.
+import ../orchard { VarietyId }
+import ./site { Site, SpotId }
+
+// Lower is better, and one unserved tree outweighs any number of pollinizers.
+pub data Cost { unserved: Int, pollinizers: Int }
+
+Cost is Ordered
+
+pub type Draft {
+  pub readonly site: read Site,
+  pub readonly cost: Cost,
+  // The new pollinizer on each spot, if the spot is given up.
+  pub readonly pollinizer: List<VarietyId?>,
+  // How many donors the crop on each spot has, or would have if it weren't given up.
+  donor_count: List<Int>,
+  // The sum of those donors' spots, which names the donor when there's just one.
+  donor_sum: List<Int>,
+  // How many cropping trees have each spot as their only donor.
+  dependents: List<Int>,
+  // These hold every spot that became unserved or needless, and some that no longer are.
+  maybe_unserved: List<SpotId>,
+  maybe_needless: List<SpotId>,
+}
+
+// Starts with no spot given up.
+pub fn Draft.new(site: Site) -> Draft {
+  size = site.original.size
+  var draft = Draft {
+    site,
+    cost: Cost { unserved: 0, pollinizers: 0 },
+    pollinizer: List.filled(size, none),
+    donor_count: List.filled(size, 0),
+    donor_sum: List.filled(size, 0),
+    dependents: List.filled(size, 0),
+    maybe_unserved: [],
+    maybe_needless: [],
+  }
+
+  for tree in site.crop_spots {
+    for offset in site.offsets {
+      if site.suited_by(site.original[tree + offset])[site.receiver[tree]] {
+        draft.donor_count[tree] += 1
+        draft.donor_sum[tree] += tree + offset
+      }
+    }
+
+    draft.add_to_totals(tree)
+  }
+
+  draft
+}
+
+fn Draft.needs_donor(self, spot: SpotId) -> Bool {
+  @site.receiver[spot] != @site.no_variety and @pollinizer[spot] is none
+}
+
+pub fn Draft.is_unserved(self, spot: SpotId) -> Bool {
+  @donor_count[spot] == 0 and @needs_donor(spot)
+}
+
+fn Draft.variety_on(self, spot: SpotId) -> VarietyId { @pollinizer[spot] else @site.original[spot] }
+
+fn Draft.add_to_totals(edit self, tree: SpotId) {
+  if @donor_count[tree] > 1 or not @needs_donor(tree) { return }
+  if @donor_count[tree] == 1 {
+    @dependents[@donor_sum[tree]] += 1
+  } else {
+    @cost.unserved += 1
+    @maybe_unserved.push(tree)
+  }
+}
+
+fn Draft.remove_from_totals(edit self, tree: SpotId) {
+  if @donor_count[tree] > 1 or not @needs_donor(tree) { return }
+  if @donor_count[tree] == 1 {
+    donor = @donor_sum[tree]
+    @dependents[donor] -= 1
+    if @is_needless(donor) { @maybe_needless.push(donor) }
+  } else {
+    @cost.unserved -= 1
+  }
+}
+
+fn Draft.is_needless(self, spot: SpotId) -> Bool {
+  @dependents[spot] == 0 and @pollinizer[spot] is not none
+}
+
+// Puts a pollinizer on a spot, or with none, gives the spot back to its crop.
+pub fn Draft.plant(edit self, spot: SpotId, pollinizer: VarietyId?) {
+  require @site.is_crop[spot]
+
+  site = @site
+
+  suited_before = site.suited_by(@variety_on(spot))
+  @remove_from_totals(spot)
+  @cost.pollinizers += Int(pollinizer is not none) - Int(@pollinizer[spot] is not none)
+  @pollinizer[spot] = pollinizer
+  @add_to_totals(spot)
+
+  suited_now = site.suited_by(@variety_on(spot))
+  for offset in site.offsets {
+    tree = spot + offset
+    change = Int(suited_now[site.receiver[tree]]) - Int(suited_before[site.receiver[tree]])
+    if change == 0 { continue }
+    @remove_from_totals(tree)
+    @donor_count[tree] += change
+    @donor_sum[tree] += change * spot
+    @add_to_totals(tree)
+  }
+
+  if @is_needless(spot) { @maybe_needless.push(spot) }
+}
+
+// Returns how many fewer trees would be unserved with this pollinizer on the spot.
+pub fn Draft.gain(self, spot: SpotId, pollinizer: VarietyId) -> Int {
+  suited = @site.suited_by(pollinizer)
+  var gain = Int(@is_unserved(spot))
+  for offset in @site.offsets {
+    tree = spot + offset
+    if @donor_count[tree] > 1 or not @needs_donor(tree) { continue }
+    is_suited = suited[@site.receiver[tree]]
+    if @donor_count[tree] == 0 {
+      gain += Int(is_suited)
+    } else if @donor_sum[tree] == spot {
+      gain -= Int(not is_suited)
+    }
+  }
+
+  gain
+}
+
+// Returns the trees that have become unserved since the last call, and still are.
+pub fn Draft.take_newly_unserved(edit self) -> List<SpotId> {
+  replace(edit @maybe_unserved, []).filter(tree => @is_unserved(tree))
+}
+
+// Gives spots back to their crops, until each new pollinizer is the only donor of some tree.
+pub fn Draft.drop_needless(edit self) {
+  while @maybe_needless.pop() is some(spot) {
+    if @is_needless(spot) { @plant(spot, none) }
+  }
+}

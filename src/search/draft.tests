@@ -1,0 +1,50 @@
+import random
+import ../model { Model }
+import ../orchard { Orchard }
+import ../samples { apple_orchard, at, random_description }
+
+const crab = 2
+
+test "a pollinizer that no tree depends on is dropped" {
+  site = Site.new(apple_orchard(["G G G"]))
+  var draft = Draft.new(site)
+  expect draft.cost == Cost { unserved: 3, pollinizers: 0 }
+
+  draft.plant(site.spot_at(at(0, 0)), crab)
+  draft.plant(site.spot_at(at(0, 1)), crab)
+  expect draft.cost == Cost { unserved: 0, pollinizers: 2 }
+
+  draft.drop_needless()
+  expect draft.cost == Cost { unserved: 0, pollinizers: 1 }
+  expect draft.pollinizer[site.spot_at(at(0, 1))] == crab
+}
+
+test "the end of one row is not beside the start of the next" {
+  site = Site.new(apple_orchard([". . G", "*C . ."], 2))
+  expect Draft.new(site).cost.unserved == 1
+}
+
+test "after any changes, the counts match the model's" (seed: u32) {
+  description = random_description(seed, 5, 5)
+  site = Site.new(Orchard.new(description))
+  var draft = Draft.new(site), model = Model.new(description), rng = random.new(seed)
+  for _ in 0..12 {
+    spot = rng.choice(site.crop_spots) else return
+    index = model.trees.find_where(tree => tree.at == site.position_of(spot))
+      else panic("a cropping spot has a tree")
+    variety = rng.below(description.varieties.size + 1)
+    if variety == site.no_variety {
+      draft.plant(spot, none)
+      model.trees[index].variety = site.original[spot]
+    } else {
+      expected = draft.cost.unserved - draft.gain(spot, variety)
+      draft.plant(spot, variety)
+      expect draft.cost.unserved == expected
+      model.trees[index].variety = variety
+    }
+
+    model.trees[index].is_cropping = variety == site.no_variety
+    expect draft.cost.unserved == model.count_unserved_with_hope()
+    expect draft.dependents[spot] == model.count_dependents(site.position_of(spot))
+  }
+}

@@ -1,0 +1,97 @@
+// An orchard laid out for the search. Its spots are numbered, with an unusable margin around them,
+// so that the same offsets lead from any spot to those in its reach.
+import ../grid { Grid, Position }
+import ../orchard { Orchard, VarietyId }
+
+pub type SpotId = Int
+
+pub type Site {
+  pub readonly grid: Grid,
+  // From a spot to each other spot in its reach.
+  pub readonly offsets: List<Int>,
+  // The spots that have a cropping tree, in the map's order. Only these can be given up.
+  pub readonly crop_spots: List<SpotId>,
+  // What the grower has on each spot, or `no_variety`.
+  pub readonly original: List<VarietyId>,
+  // The variety on each spot that the search has to find a donor for, or `no_variety`. A tree that
+  // no variety suits is left out, or the search would give up its spot just to be rid of it.
+  pub readonly receiver: List<VarietyId>,
+  pub readonly is_crop: List<Bool>,
+  // For each receiver, the varieties that suit it.
+  pub readonly donors: List<List<VarietyId>>,
+  // An id past the last variety's, which suits nothing and which nothing suits.
+  pub readonly no_variety: VarietyId,
+  suitable: List<Bool>,  // by donor, and then by receiver
+  width: Int,
+  first_spot: SpotId,
+}
+
+pub fn Site.new(orchard: Orchard) -> Site {
+  grid = orchard.grid
+  row_margin = min(grid.row_reach(), grid.row_count - 1)
+  column_margin = min(grid.column_reach(), grid.column_count - 1)
+
+  // The margin after one row is also the margin before the next.
+  width = grid.column_count + column_margin
+  size = (grid.row_count + 2 * row_margin) * width + column_margin
+  no_variety = orchard.varieties.size
+  var site = Site {
+    grid,
+    offsets: list_offsets(grid, row_margin, column_margin, width),
+    crop_spots: [],
+    original: List.filled(size, no_variety),
+    receiver: List.filled(size, no_variety),
+    is_crop: List.filled(size, false),
+    donors: List.filled_by(no_variety, receiver => orchard.donors_for(receiver)),
+    no_variety,
+    suitable: List.filled((no_variety + 1) * (no_variety + 1), false),
+    width,
+    first_spot: row_margin * width + column_margin,
+  }
+
+  for receiver in 0..no_variety {
+    for donor in orchard.donors_for(receiver) {
+      site.suitable[donor * (no_variety + 1) + receiver] = true
+    }
+  }
+
+  for row, spots in orchard.rows {
+    for column, content in spots {
+      spot = site.spot_at(Position { row, column })
+      site.original[spot] = content.variety() else no_variety
+      :crop(variety) = content else continue
+      site.crop_spots.push(spot)
+      site.is_crop[spot] = true
+      if not site.donors[variety].is_empty() { site.receiver[spot] = variety }
+    }
+  }
+
+  site
+}
+
+fn list_offsets(grid: Grid, row_margin: Int, column_margin: Int, width: Int) -> List<Int> {
+  origin = Position { row: 0, column: 0 }
+  var offsets = List<Int>()
+  for rows in -row_margin..=row_margin {
+    for columns in -column_margin..=column_margin {
+      apart = Position { row: rows.abs(), column: columns.abs() }
+      if apart != origin and grid.squared_distance(origin, apart) is not none {
+        offsets.push(rows * width + columns)
+      }
+    }
+  }
+
+  offsets
+}
+
+pub fn Site.spot_at(self, at: Position) -> SpotId { @first_spot + at.row * @width + at.column }
+
+pub fn Site.position_of(self, spot: SpotId) -> Position {
+  Position { row: (spot - @first_spot) / @width, column: (spot - @first_spot) % @width }
+}
+
+// Says for each receiver whether `donor` suits it.
+pub fn Site.suited_by(self, donor: VarietyId) -> [Bool] {
+  count = @no_variety + 1
+  @suitable[donor * count..(donor + 1) * count]
+}
