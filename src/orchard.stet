@@ -161,6 +161,29 @@ fn read_map(map: [Text], varieties: [Variety]) -> List<List<Spot>> {
 
 pub fn Orchard.spot(self, at: Position) -> Spot { @rows[at.row][at.column] }
 
+// Nothing differs from `earlier`, except that some of its cropping spots have pollinizers.
+pub spec fn Orchard.only_gives_up_crops_of(self, earlier: Orchard) -> Bool {
+  @grid == earlier.grid
+    and @min_shared_days == earlier.min_shared_days
+    and @varieties == earlier.varieties
+    and every row in 0..@grid.row_count {
+      every column in 0..@grid.column_count {
+        is_kept_or_given_up(earlier.rows[row][column], @rows[row][column])
+      }
+    }
+}
+
+spec fn is_kept_or_given_up(before: Spot, after: Spot) -> Bool {
+  after == before or (before is :crop(_) and after is :pollinizer(_))
+}
+
+// Puts a pollinizer in place of a cropping tree.
+pub fn Orchard.give_up(edit self, at: Position, pollinizer: VarietyId) {
+  require @grid.has(at), @spot(at) is :crop(_), pollinizer < @varieties.size
+
+  @rows[at.row][at.column] = :pollinizer(pollinizer)
+}
+
 pub fn Orchard.count_spots(self, matches: fn(Spot) -> Bool) -> Int {
   @rows.sum(row => row.count(matches))
 }

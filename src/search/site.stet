@@ -90,6 +90,11 @@ pub fn Site.position_of(self, spot: SpotId) -> Position {
   Position { row: (spot - @first_spot) / @width, column: (spot - @first_spot) % @width }
 }
 
+// Returns the other spots in reach that the grower gave a cropping tree.
+pub fn Site.crop_spots_near(self, center: SpotId) -> List<SpotId> {
+  @offsets.map(offset => center + offset).filter(spot => @is_crop[spot])
+}
+
 // Says for each receiver whether `donor` suits it.
 pub fn Site.suited_by(self, donor: VarietyId) -> [Bool] {
   count = @no_variety + 1

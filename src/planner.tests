@@ -1,0 +1,50 @@
+import ./model { Model }
+import ./samples { apple_orchard, at, random_description }
+import ./survey { Unserved }
+
+fn planned_map(take map: List<Text>) -> List<Text> {
+  plan(apple_orchard(map)).layout.map().map(line => line.words().list().join(" "))
+}
+
+test "each variety gets a pollinizer that suits it" {
+  expect planned_map(["G G G . F F F"]) == ["G *C G . F *R F"]
+}
+
+test "one pollinizer is shared by the varieties that it suits" {
+  expect planned_map([". G .", "J F G", ". . ."]) == [". G .", "J *C G", ". . ."]
+}
+
+test "an orchard that's already served is left alone" {
+  expect planned_map(["*C G J *C *R"]) == ["*C G J *C *R"]
+}
+
+test "trees that nothing can pollinate are reported, and not replaced" {
+  result = plan(apple_orchard(["R R R R"]))
+  expect result.layout == apple_orchard(["R R R R"])
+  expect result.survey.unserved.size == 4
+}
+
+test "an isolated tree is reported, and the rest are still served" {
+  result = plan(apple_orchard(["G . G G G"]))
+  expect result.layout == apple_orchard(["G . G *C G"])
+  expect result.survey.unserved == [Unserved { tree: at(0, 0), reason: :isolated }]
+}
+
+test "an orchard with no cropping trees needs nothing" {
+  expect plan(apple_orchard([each(".", "*C")])).survey == Survey { served: [], unserved: [] }
+}
+
+test "a plan is truthful, loses no ground, and needs each of its new pollinizers" (seed: u32) {
+  description = random_description(seed, 6, 7)
+  result = plan(Orchard.new(description))
+  before = Model.new(description)
+  after = Model.new(result.layout.describe())
+  expect result.survey == after.survey()
+  expect after.count_unserved_with_hope() <= before.count_unserved_with_hope()
+  expect after.trees.map(tree => tree.at) == before.trees.map(tree => tree.at)
+  for index, tree in after.trees {
+    if tree == before.trees[index] { continue }
+    expect before.trees[index].is_cropping and not tree.is_cropping
+    expect after.count_dependents(tree.at) > 0
+  }
+}

@@ -1,0 +1,47 @@
+// Serves unserved trees one at a time, each by the pollinizer that does the most good.
+import random { Rng }
+import ../orchard { VarietyId }
+import ./draft { Draft }
+import ./site { SpotId }
+
+data Move { spot: SpotId, pollinizer: VarietyId }
+
+// Where more spots than this are in a tree's reach, a sample of them is tried. Trying one visits
+// all that's in its reach, so trying them all would take the square of their number.
+const max_candidates = 128
+
+// Serves what it can of the newly unserved trees, and leaves no needless pollinizer.
+pub fn fill_gaps(edit draft: Draft, edit rng: Rng) {
+  loop {
+    before = draft.cost
+    for tree in draft.take_newly_unserved() {
+      if draft.is_unserved(tree) and best_move(draft, tree, edit rng) is some(move) {
+        draft.plant(move.spot, move.pollinizer)
+      }
+    }
+
+    // Giving a spot back can leave its crop unserved, so another pass may help.
+    draft.drop_needless()
+    if draft.cost >= before { return }
+  }
+}
+
+// Returns none if every way to serve the tree would leave as many trees unserved.
+fn best_move(draft: Draft, tree: SpotId, edit rng: Rng) -> Move? {
+  site = draft.site
+  var candidates = site.crop_spots_near(tree)
+  rng.shuffle(edit candidates)
+
+  var best: Move? = none, best_score = 0
+  for spot in candidates.first_items(max_candidates) {
+    for pollinizer in site.donors[site.receiver[tree]] {
+      gain = draft.gain(spot, pollinizer)
+
+      // A tie goes to a spot that's already given up, and then to the variety that's listed first.
+      score = 2 * gain + Int(draft.pollinizer[spot] is not none)
+      if gain > 0 and score > best_score { (best, best_score) = (Move { spot, pollinizer }, score) }
+    }
+  }
+
+  best
+}
