@@ -4,15 +4,22 @@ import io
 import system
 import ./orchard { Orchard }
 import ./orchard_file
+import ./planner
 import ./report
 import ./survey { Survey }
 
 // Places pollen donors in an orchard. Exits with 0 if every cropping tree has a donor, 1 if some
 // don't, 2 for bad input and 3 if output was lost.
 type Command =
-  | check(file: cli.FileOrDash)  // check an orchard as it stands
+  | plan(file: cli.FileOrDash, PlanOptions)  // give up a few spots to pollinizers
+  | check(file: cli.FileOrDash)              // check an orchard as it stands
+
+data PlanOptions {
+  out: cli.File?,  // also save the planned orchard, in the same form as FILE
+}
 
 Command is cli.Cli
+PlanOptions is cli.Cli { out as "-o --out" }
 
 // The ways that a run can fail. Each one holds the message for the user.
 type Failure = bad_input(Text) | write_failed(Text)
@@ -31,8 +38,28 @@ fn print_report(orchard: Orchard, findings: Survey) -> u8 {
   if findings.is_full() { 0 } else { 1 }
 }
 
+fn run_plan(file: cli.FileOrDash, options: PlanOptions) -> u8 {
+  orchard = read_orchard(file)
+
+  // A plan doesn't say which crop each pollinizer replaced, so the input couldn't be recovered.
+  if options.out is some(out) and file.path() is some(input) {
+    is_input = io.is_same_file(out.path(), input) catch e { fail Failure.write_failed("{e}") }
+    if is_input { fail Failure.bad_input("--out would overwrite the input") }
+  }
+
+  plan = planner.plan(orchard)
+  if options.out is some(out) {
+    io.save_or_print(out.path(), add => add(orchard_file.encode(plan.layout))) catch e {
+      fail Failure.write_failed("the plan wasn't saved: {e}")
+    }
+  }
+
+  print_report(plan.layout, plan.survey)
+}
+
 fn run(command: Command) -> u8 {
   match command {
+    :plan(file, options) => run_plan(file, options)
     :check(file) => {
       orchard = read_orchard(file)
       print_report(orchard, survey.check(orchard))

@@ -1,5 +1,7 @@
 // These tests run the real main on a simulated machine.
-import server/scenarios { CommandResult, run_command, start_command }
+import server/scenarios {
+  CommandResult, check_all_or_nothing, read_file, run_command, start_command,
+}
 
 fn orchard_json(row: Str) -> Text {
   `{"row_spacing": 4, "tree_spacing": 2.5, "max_distance": 3, "min_shared_days": 2, "varieties": [`
@@ -49,6 +51,44 @@ test "check exits with 1 if a tree is unserved" with scenarios {
       "\nGala at row 1, spot 3: there is no Crab in reach, and Gala can't fertilize it.\n"
     )
   })
+}
+
+test "plan prints its layout, and check agrees with what it saved" with scenarios {
+  with_orchard("G G G", () => {
+    expect run_command("plan in") == CommandResult { stdout: full_report }
+    expect run_command("plan in --out planned") == CommandResult { stdout: full_report }
+    expect run_command("check planned") == CommandResult { stdout: full_report }
+  })
+}
+
+test "plan exits with 1 if it finds no full layout, and still saves the best" with scenarios {
+  with_orchard("G G G . G", () => {
+    result = run_command("plan in -o planned")
+    expect result.exit_code == 1
+    expect result.stdout.contains("Gala at row 1, spot 5: there is no other usable spot in reach.")
+    expect run_command("check planned") == result
+  })
+}
+
+test "plan won't overwrite its input" with scenarios {
+  with_orchard("G G G", () => {
+    expect run_command("plan in -o ./in")
+      == CommandResult { exit_code: 2, stderr: "pollinizer: --out would overwrite the input\n" }
+    expect read_file("in") == orchard_json("G G G")
+  })
+}
+
+test "plan exits with 3 if it can't save" with scenarios {
+  with_orchard("G G G", () => {
+    expect run_command("plan in -o no/planned") == CommandResult {
+      exit_code: 3,
+      stderr: "pollinizer: the plan wasn't saved: \"no/planned\": no such file or folder\n",
+    }
+  })
+}
+
+test "whatever fails, a plan is saved whole or not at all" with scenarios {
+  with_orchard("G G G", () => check_all_or_nothing("plan in -o planned", reads: ["check planned"]))
 }
 
 test "bad input exits with 2, and prints no report" with scenarios {

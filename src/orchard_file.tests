@@ -1,4 +1,5 @@
 import ./orchard { Problem }
+import ./samples { random_description }
 
 const example: [u8] = embed "../examples/apples.json"
 
@@ -33,4 +34,9 @@ test "a mistake in a file is refused, with where and why" {
   expect refusal(`"name": "Gala"`, `"name": "Ga\u001bla"`)
     == `"varieties[0].name": must be some text with no control characters`
   expect decode_with("J . .\"", "J .\"") fails Problem.uneven_row(6, 9, 10)
+}
+
+test "what's written reads back" (seed: u32) {
+  orchard = Orchard.new(random_description(seed, 4, 4))
+  expect decode(encode(orchard)) == orchard
 }

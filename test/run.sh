@@ -37,6 +37,12 @@ write_orchard 'G G G G G G' > bare.json
 expect_exit 1 "$PROGRAM" check bare.json
 expect_text out 'Unserved: 6 of 6 cropping trees.'
 
+expect_exit 0 "$PROGRAM" plan bare.json --out planned.json
+expect_text out 'Pollinizers: 2 of 6 usable spots.'
+mv out planned.txt
+expect_exit 0 "$PROGRAM" check planned.json
+diff planned.txt out
+
 expect_exit 2 "$PROGRAM" check missing
 expect_text err 'no such file or folder'
 
