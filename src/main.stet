@@ -16,6 +16,7 @@ type Command =
 
 data PlanOptions {
   out: cli.File?,  // also save the planned orchard, in the same form as FILE
+  effort: planner.Effort = planner.default_effort,  // how long to search, in proportion
 }
 
 Command is cli.Cli
@@ -47,7 +48,7 @@ fn run_plan(file: cli.FileOrDash, options: PlanOptions) -> u8 {
     if is_input { fail Failure.bad_input("--out would overwrite the input") }
   }
 
-  plan = planner.plan(orchard)
+  plan = planner.plan(orchard, options.effort)
   if options.out is some(out) {
     io.save_or_print(out.path(), add => add(orchard_file.encode(plan.layout))) catch e {
       fail Failure.write_failed("the plan wasn't saved: {e}")

@@ -92,3 +92,24 @@ pub fn Model.count_unserved_with_hope(self) -> Int {
 pub fn Model.count_dependents(self, spot: Position) -> Int {
   @trees.count(tree => tree.is_cropping and @donors(tree).map(donor => donor.at) == [spot])
 }
+
+// Tries every layout in which each new pollinizer is needed, and returns the fewest unserved trees
+// that some variety suits, and then the fewest new pollinizers.
+pub fn Model.best_possible(self, from: Size = 0, new_spots: [Position] = []) -> (Int, Int) {
+  if from == @trees.size {
+    if new_spots.any(spot => @count_dependents(spot) == 0) { return (Int.max_value(), 0) }
+    return (@count_unserved_with_hope(), new_spots.size)
+  }
+
+  var best = @best_possible(from + 1, new_spots)
+  tree = @trees[from]
+  if not tree.is_cropping { return best }
+  for variety in 0..@description.varieties.size {
+    var changed = copy self
+    changed.trees[from] = Tree { at: tree.at, variety, is_cropping: false }
+    outcome = changed.best_possible(from + 1, new_spots + [tree.at])
+    if outcome < best { best = outcome }
+  }
+
+  best
+}

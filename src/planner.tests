@@ -1,3 +1,4 @@
+import ./grid { Distance }
 import ./model { Model }
 import ./samples { apple_orchard, at, random_description }
 import ./survey { Unserved }
@@ -34,9 +35,14 @@ test "an orchard with no cropping trees needs nothing" {
   expect plan(apple_orchard([each(".", "*C")])).survey == Survey { served: [], unserved: [] }
 }
 
-test "a plan is truthful, loses no ground, and needs each of its new pollinizers" (seed: u32) {
+type LowEffort = Effort where it <= 2
+
+test "a plan is truthful, loses no ground, and needs each of its new pollinizers" (
+  seed: u32,
+  effort: LowEffort,
+) {
   description = random_description(seed, 6, 7)
-  result = plan(Orchard.new(description))
+  result = plan(Orchard.new(description), effort)
   before = Model.new(description)
   after = Model.new(result.layout.describe())
   expect result.survey == after.survey()
@@ -47,4 +53,33 @@ test "a plan is truthful, loses no ground, and needs each of its new pollinizers
     expect before.trees[index].is_cropping and not tree.is_cropping
     expect after.count_dependents(tree.at) > 0
   }
+}
+
+test "of two trees that need the same spot, one is reported" {
+  result = plan(apple_orchard(["G G F"]))
+  expect result.survey.unserved.size == 1
+  expect result.survey.unserved[0].reason is :no_donor_in_reach(_)
+}
+
+test "a tiny orchard gets the best layout that there is" {
+  description = random_description(u32(each(0..200)), 2, 3)
+  before = Model.new(description)
+  after = Model.new(plan(Orchard.new(description)).layout.describe())
+  given_up = after.trees.count(tree => not before.trees.has(tree))
+  expect (after.count_unserved_with_hope(), given_up) == before.best_possible()
+}
+
+fn pollinizers_for_block(rows: Size, columns: Size, max_distance: Distance, effort: Effort) -> Int {
+  result = plan(apple_orchard(List.filled(rows, "G ".repeat(columns)), max_distance), effort)
+  expect result.survey.is_full()
+  result.layout.count_spots(spot => spot is :pollinizer(_))
+}
+
+// The least numbers are the domination numbers of the grid graph and the king's graph.
+test "a small block gets the least number of pollinizers" {
+  for index, least in [2, 3, 4, 7, 10, 12, 16] {
+    expect pollinizers_for_block(index + 2, index + 2, 1, default_effort) == least
+  }
+
+  expect pollinizers_for_block(9, 12, 1.5, 10) == 12
 }

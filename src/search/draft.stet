@@ -22,6 +22,8 @@ pub type Draft {
   // These hold every spot that became unserved or needless, and some that no longer are.
   maybe_unserved: List<SpotId>,
   maybe_needless: List<SpotId>,
+  // Each spot that was planted since the last mark, with what it had before.
+  history: List<(SpotId, VarietyId?)>,
 }
 
 // Starts with no spot given up.
@@ -36,6 +38,7 @@ pub fn Draft.new(site: Site) -> Draft {
     dependents: List.filled(size, 0),
     maybe_unserved: [],
     maybe_needless: [],
+    history: [],
   }
 
   for tree in site.crop_spots {
@@ -91,6 +94,7 @@ fn Draft.is_needless(self, spot: SpotId) -> Bool {
 pub fn Draft.plant(edit self, spot: SpotId, pollinizer: VarietyId?) {
   require @site.is_crop[spot]
 
+  @history.push((spot, @pollinizer[spot]))
   site = @site
 
   suited_before = site.suited_by(@variety_on(spot))
@@ -141,4 +145,13 @@ pub fn Draft.drop_needless(edit self) {
   while @maybe_needless.pop() is some(spot) {
     if @is_needless(spot) { @plant(spot, none) }
   }
+}
+
+// Sets the point that `undo_to_mark` goes back to.
+pub fn Draft.mark(edit self) { @history.clear() }
+
+pub fn Draft.undo_to_mark(edit self) {
+  changes = replace(edit @history, [])
+  for (spot, pollinizer) in reverse changes { @plant(spot, pollinizer) }
+  @mark()
 }

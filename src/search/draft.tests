@@ -19,6 +19,20 @@ test "a pollinizer that no tree depends on is dropped" {
   expect draft.pollinizer[site.spot_at(at(0, 1))] == crab
 }
 
+test "undoing goes back to the mark" {
+  site = Site.new(apple_orchard(["G G G G"]))
+  var draft = Draft.new(site)
+  draft.plant(site.spot_at(at(0, 1)), crab)
+  draft.mark()
+  marked = copy draft
+
+  draft.plant(site.spot_at(at(0, 2)), crab)
+  draft.plant(site.spot_at(at(0, 1)), 0)
+  draft.plant(site.spot_at(at(0, 1)), none)
+  draft.undo_to_mark()
+  expect draft.pollinizer == marked.pollinizer and draft.cost == marked.cost
+}
+
 test "the end of one row is not beside the start of the next" {
   site = Site.new(apple_orchard([". . G", "*C . ."], 2))
   expect Draft.new(site).cost.unserved == 1

@@ -2,7 +2,7 @@
 import random { Rng }
 import ../orchard { VarietyId }
 import ./draft { Draft }
-import ./site { SpotId }
+import ./site { Site, SpotId }
 
 data Move { spot: SpotId, pollinizer: VarietyId }
 
@@ -44,4 +44,10 @@ fn best_move(draft: Draft, tree: SpotId, edit rng: Rng) -> Move? {
   }
 
   best
+}
+
+// Estimates how many spots are visited to choose and plant one pollinizer.
+pub fn visits_per_move(site: Site) -> Int {
+  varieties = site.donors.map(donors => donors.size).max() else 0
+  (site.offsets.size + 10) * (min(site.offsets.size, max_candidates) * varieties + 10)
 }

@@ -1,0 +1,54 @@
+// Improves a draft by reworking one small patch at a time. A change that does no harm is kept, so
+// pollinizers drift until one of them is no longer needed.
+import random { Rng }
+import ./draft { Draft }
+import ./greedy { fill_gaps }
+import ./site { SpotId }
+
+pub fn refine(edit draft: Draft, rounds: Int, edit rng: Rng) {
+  site = draft.site
+  var unserved = List<SpotId>()
+  for round in 0..rounds {
+    if round % site.crop_spots.size == 0 {
+      unserved = site.crop_spots.filter(tree => {
+        draft.is_unserved(tree) and not site.crop_spots_near(tree).is_empty()
+      })
+    }
+
+    // Half of the rounds go to the unserved trees, however few they are.
+    trees = if round % 2 == 0 and not unserved.is_empty() {
+      unserved[..]
+    } else {
+      site.crop_spots[..]
+    }
+
+    rework(edit draft, trees[rng.below(trees.size)], edit rng)
+  }
+}
+
+fn rework(edit draft: Draft, tree: SpotId, edit rng: Rng) {
+  before = draft.cost
+  draft.mark()
+
+  site = draft.site
+  neighbor = rng.choice(site.crop_spots_near(tree)) else return
+  if rng.chance(0.5) {
+    clear_around(edit draft, tree)
+    clear_around(edit draft, neighbor)
+  }
+
+  // The greedy step never makes a move that only pays off later, so one is made at random.
+  if site.receiver[tree] != site.no_variety and rng.chance(0.5) {
+    draft.plant(neighbor, rng.choice(site.donors[site.receiver[tree]]))
+  }
+
+  fill_gaps(edit draft, edit rng)
+  if draft.cost > before { draft.undo_to_mark() }
+}
+
+fn clear_around(edit draft: Draft, center: SpotId) {
+  site = draft.site
+  for offset in site.offsets {
+    if draft.pollinizer[center + offset] is not none { draft.plant(center + offset, none) }
+  }
+}
