@@ -1,9 +1,10 @@
 // Chooses which cropping spots to give up to pollinizers. The search only proposes them: the
 // donors in a plan come from the same check that an existing orchard gets.
 import random
-import ./orchard { Orchard }
+import ./orchard { Orchard, VarietyId }
 import ./search/draft { Draft }
 import ./search/greedy { fill_gaps, visits_per_move }
+import ./search/patterns { try_patterns }
 import ./search/refine { refine }
 import ./search/site { Site }
 import ./survey { Survey, check }
@@ -26,25 +27,33 @@ pub fn plan(orchard: Orchard, effort: Effort = default_effort) -> Plan {
   claim result.layout.only_gives_up_crops_of(orchard)
 
   site = Site.new(orchard)
-  draft = search(site, effort)
+  pollinizers = search(site, effort)
   var layout = orchard
   for spot in site.crop_spots {
     invariant layout.only_gives_up_crops_of(orchard)
 
-    if draft.pollinizer[spot] is some(variety) { layout.give_up(site.position_of(spot), variety) }
+    if pollinizers[spot] is some(variety) { layout.give_up(site.position_of(spot), variety) }
   }
 
   survey = check(layout)
   Plan { layout, survey }
 }
 
-fn search(site: Site, effort: Int) -> Draft {
-  var rng = random.new(0), draft = Draft.new(site)
-  fill_gaps(edit draft, edit rng)
+// Returns the new pollinizer for each of the site's spots, if it gets one.
+fn search(site: Site, effort: Int) -> List<VarietyId?> {
   rounds = min(
     effort * rounds_per_tree * site.crop_spots.size,
     effort * max_visits / visits_per_move(site),
   )
+  empty = Draft.new(site)
+  var rng = random.new(0), draft = copy empty
+  fill_gaps(edit draft, edit rng)
+
+  // Trying a pattern takes at most about a round for each pollinizer, and a pass over the orchard.
+  if draft.cost.pollinizers > 1 {
+    try_patterns(edit draft, empty, min(rounds / draft.cost.pollinizers, effort), edit rng)
+  }
+
   refine(edit draft, rounds, edit rng)
-  draft
+  draft.pollinizer
 }

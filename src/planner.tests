@@ -83,3 +83,8 @@ test "a small block gets the least number of pollinizers" {
 
   expect pollinizers_for_block(9, 12, 1.5, 10) == 12
 }
+
+// The least possible is 536, and reworking patches alone stays above 560 at this effort.
+test "a large block gets close to the least number of pollinizers" {
+  expect pollinizers_for_block(50, 50, 1, 2) <= 545
+}
