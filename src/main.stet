@@ -31,8 +31,8 @@ fn read_orchard(file: cli.FileOrDash) -> Orchard {
 }
 
 // Returns the exit code for the survey.
-fn print_report(orchard: Orchard, findings: Survey) -> u8 {
-  io.with_stdout(add => add(report.describe(orchard, findings))) catch e {
+fn print_report(text: Str, findings: Survey) -> u8 {
+  io.with_stdout(add => add(text)) catch e {
     fail Failure.write_failed("the output is incomplete: {e}")
   }
 
@@ -55,7 +55,7 @@ fn run_plan(file: cli.FileOrDash, options: PlanOptions) -> u8 {
     }
   }
 
-  print_report(plan.layout, plan.survey)
+  print_report(report.describe_plan(plan), plan.survey)
 }
 
 fn run(command: Command) -> u8 {
@@ -63,7 +63,8 @@ fn run(command: Command) -> u8 {
     :plan(file, options) => run_plan(file, options)
     :check(file) => {
       orchard = read_orchard(file)
-      print_report(orchard, survey.check(orchard))
+      findings = survey.check(orchard)
+      print_report(report.describe(orchard, findings), findings)
     }
   }
 }

@@ -66,7 +66,9 @@ test "plan exits with 1 if it finds no full layout, and still saves the best" wi
     result = run_command("plan in -o planned")
     expect result.exit_code == 1
     expect result.stdout.contains("Gala at row 1, spot 5: there is no other usable spot in reach.")
-    expect run_command("check planned") == result
+    checked = run_command("check planned")
+    expect result
+      == CommandResult { ..checked, stdout: checked.stdout + "No full layout was found.\n" }
   })
 }
 

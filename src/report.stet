@@ -2,6 +2,7 @@
 import unicode
 import ./grid { Position }
 import ./orchard { Orchard, VarietyId }
+import ./planner { Plan }
 import ./reasons { Reason, Rejection }
 import ./survey { Served, Survey, Unserved }
 import ./varieties { shared_days }
@@ -17,6 +18,19 @@ pub fn describe(orchard: Orchard, survey: Survey) -> Text {
   ]
 
   sections.filter(text => not text.is_empty()).join("\n")
+}
+
+// The same, but it also says why the planner didn't plant a donor that a tree is said to lack.
+pub fn describe_plan(plan: Plan) -> Text {
+  var text = describe(plan.layout, plan.survey)
+  if not plan.survey.is_full() { text.add("No full layout was found.\n") }
+  if plan.survey.unserved.any(entry => entry.reason is :no_donor_in_reach(_)) {
+    text.add(
+      "Where a donor is missing, the search found no spot in reach that could be spared for it.\n"
+    )
+  }
+
+  text
 }
 
 fn section(title: Str, lines: [Text]) -> Text {

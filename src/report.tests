@@ -1,3 +1,4 @@
+import ./planner { plan }
 import ./samples { apple_orchard }
 import ./survey { check }
 
@@ -44,4 +45,13 @@ test "a full layout has no list of unserved trees" {
     "\n\nPollinizers: 1 of 2 usable spots.\nEvery cropping tree has a donor.\n"
   )
   expect not report.contains("Unserved")
+}
+
+test "a plan says so if it had no spot for a donor" {
+  expect describe_plan(plan(apple_orchard(["G G F"]))).ends_with("""
+    Unserved: 1 of 2 cropping trees.
+    No full layout was found.
+    Where a donor is missing, the search found no spot in reach that could be spared for it.
+
+    """)
 }
