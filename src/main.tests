@@ -23,8 +23,8 @@ const full_report = """
   Gala at row 1, spot 3: Crab at row 1, spot 2 (2.5 away, 3 days of shared bloom)
 
   Layout (* pollinizer, . unusable, ! unserved)
-     1   2  3
-  1  G  *C  G
+      1   2   3
+  1   G  *C   G
 
   Variety  Code  Cropping  Pollinizers
   Gala     G            2            0

@@ -92,8 +92,15 @@ fn draw_map(orchard: Orchard, survey: Survey) -> Text {
   var words = orchard.rows.map(row => row.map(spot => orchard.word_for(spot)))
   for entry in survey.unserved { words[entry.tree.row][entry.tree.column].insert(0, "!") }
 
+  // The headings are all as wide as the widest cell, so that the spots are drawn evenly spaced.
   column_count = orchard.grid.column_count
-  var lines: List<List<Text>> = [[""] + List.filled_by(column_count, column => "{column + 1}")]
+  var width = "{column_count}".size
+  for row in words {
+    for word in row { width = max(width, word.char_count()) }
+  }
+
+  headings = List.filled_by(column_count, column => "{column + 1}".pad_start(width))
+  var lines: List<List<Text>> = [[""] + headings]
   for index, row in words { lines.push(["{index + 1}"] + row) }
   unicode.format_table(lines, List.filled(column_count + 1, unicode.Align.right))
 }

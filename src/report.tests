@@ -15,10 +15,10 @@ test "a report has the donors, the map, the counts and each kind of reason" {
     Jonagold at row 2, spot 1: Gala at row 3, spot 1 (1 away, 9 days of shared bloom)
 
     Layout (* pollinizer, . unusable, ! unserved)
-        1   2  3   4   5
-    1  *C   G  J   .  !F
-    2   J   .  .  !C   .
-    3  !G  !R  .   .   .
+        1   2   3   4   5
+    1  *C   G   J   .  !F
+    2   J   .   .  !C   .
+    3  !G  !R   .   .   .
 
     Variety   Code  Cropping  Pollinizers
     Gala      G            2            0
