@@ -113,3 +113,19 @@ fn nearest_donor(orchard: Orchard, tree: Position, receiver: VarietyId) -> Posit
 
   nearest
 }
+
+// A grower who is told that the layout is full has no tree that will go without a donor.
+pub proof fn full_means_every_tree_is_served(orchard: Orchard, survey: Survey, tree: Position) {
+  require survey.is_true_of(orchard), survey.is_full(), is_cropping(orchard, tree)
+  claim any entry in survey.served { entry.tree == tree and serves(orchard, entry.donor, tree) }
+}
+
+// Nobody is told to count on an empty spot, on sterile pollen, or on a pairing that's only listed
+// the other way round.
+pub proof fn no_donor_is_useless(orchard: Orchard, survey: Survey, entry: Served) {
+  require survey.is_true_of(orchard), survey.served.has(entry)
+  claim orchard.spot(entry.donor).variety() is some(giver)
+    and orchard.spot(entry.tree).variety() is some(receiver)
+    and not orchard.varieties[giver].has_sterile_pollen
+    and orchard.varieties[giver].fertilizes.has(orchard.varieties[receiver].name)
+}
