@@ -18,3 +18,18 @@
 5. A plan changes my map only by turning cropping spots into pollinizers. Nothing is planted on an
    unusable spot.
 6. No spot is given up for nothing: each new pollinizer is the only donor of some cropping tree.
+
+## Other rules
+- A donor at exactly the farthest useful distance is close enough. Unusable spots don't block pollen.
+- A bloom includes its first and last days. Dates have years, so blooms in different years share none.
+- The fewest days of shared bloom is at least 1.
+- Of two donors that are equally near, the first in the map's order is named.
+- Any listed variety that suits a tree may be planted as a pollinizer, even one that crops elsewhere.
+- Pollinizers that are already in the map stay where they are, needed or not.
+- The planner serves as many trees as it can, and only then saves spots. Any cropping spot may be
+  given up, even a variety's last.
+- The planner doesn't give up a spot just to be rid of a tree that it can't serve. It reports the tree.
+- A plan that isn't full is still printed and saved. `--out` refuses to overwrite the input.
+- A file is refused for an unknown field, code or variety name, a repeated name or code, rows of
+  different lengths, or an empty map. Names and codes are case-sensitive.
+- Reports count rows and spots from 1, and round distances up to a thousandth. The library counts from 0.
