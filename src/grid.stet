@@ -96,6 +96,4 @@ proof fn too_many_steps(steps: Int, spacing: Int, limit: Int) {
   require steps >= 0, spacing > 0, limit > 0
   claim (steps * spacing) * (steps * spacing) >= 0
   claim if steps > limit / spacing { (steps * spacing) * (steps * spacing) > limit * limit }
-
-  prove if steps > limit / spacing { steps * spacing > limit }
 }

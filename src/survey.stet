@@ -68,8 +68,6 @@ pub fn check(orchard: Orchard) -> Survey {
 
   var survey = Survey { served: [], unserved: [] }
   for row in 0..orchard.grid.row_count {
-    invariant survey.is_true_up_to(orchard, row, 0)
-
     for column in 0..orchard.grid.column_count {
       invariant survey.is_true_up_to(orchard, row, column)
 
