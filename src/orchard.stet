@@ -47,6 +47,13 @@ pub type VarietyId = Size
 pub type Spot = unusable | crop(VarietyId) | pollinizer(VarietyId)
 
 pub fn Spot.variety(self) -> VarietyId? {
+  // The survey and its claims both read spots through this.
+  claim if result is some(id) {
+    self == :crop(id) or self == :pollinizer(id)
+  } else {
+    self == :unusable
+  }
+
   match self {
     :unusable => none
     :crop(variety) | :pollinizer(variety) => variety
