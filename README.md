@@ -8,8 +8,8 @@ says which trees are unserved and why.
 ## The command
 
     stet release -o out/pollinizer
-    out/pollinizer plan examples/apples.json --out tmp/planned.json
-    out/pollinizer check tmp/planned.json
+    out/pollinizer plan examples/apples.json --out out/planned.json
+    out/pollinizer check out/planned.json
 
 `plan` turns some cropping spots into pollinizers, and `check` takes an orchard as it stands. Both
 print each tree's donor, a map, and any unserved trees. A file of `-` is standard input.
