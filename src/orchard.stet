@@ -15,7 +15,7 @@ pub data Description {
   map: List<Text>,
 }
 
-Description is Json
+Description is Json { is_saved = true }
 
 // What's wrong with a Description. Rows and spots count from 1 here, as the grower counts them.
 pub type Problem =
