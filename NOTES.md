@@ -29,7 +29,9 @@
 - The planner serves as many trees as it can, and only then saves spots. Any cropping spot may be
   given up, even a variety's last.
 - The planner doesn't give up a spot just to be rid of a tree that it can't serve. It reports the tree.
-- A plan that isn't full is still printed and saved. `--out` refuses to overwrite the input.
+- A plan that isn't full is still printed and saved.
+- `--out` refuses to overwrite the input, even when that's standard input. A pipe doesn't say which
+  file it came from, so there `--out` refuses any file that has exactly the bytes that were piped.
 - A file is refused for an unknown field, code or variety name, a repeated name or code, rows of
   different lengths, or an empty map. Names and codes are case-sensitive.
 - Reports count rows and spots from 1, and round distances up to a thousandth. The library counts from 0.

@@ -25,9 +25,27 @@ PlanOptions is cli.Cli { out as "-o --out" }
 // The ways that a run can fail. Each one holds the message for the user.
 type Failure = bad_input(Text) | write_failed(Text)
 
-fn read_orchard(file: cli.FileOrDash) -> Orchard {
-  source = io.reader_or_stdin(file.path()).read_all() catch e { fail Failure.bad_input("{e}") }
+fn read_source(file: cli.FileOrDash) -> List<u8> {
+  io.reader_or_stdin(file.path()).read_all() catch e { fail Failure.bad_input("{e}") }
+}
+
+fn decode_orchard(file: cli.FileOrDash, source: [u8]) -> Orchard {
   orchard_file.decode(source) catch e { fail Failure.bad_input("{file.text()}: {e}") }
+}
+
+// Returns the file that standard input is redirected from, which is only known until it's read.
+fn stat_stdin() -> io.Stat? {
+  if Stdin.stat_file() is :ok(stat) { stat } else { none }
+}
+
+// Whether `out` is the file that `source` came from.
+fn is_input(out: Path, file: cli.FileOrDash, stdin_file: io.Stat?, source: [u8]) -> Bool {
+  if file.path() is some(input) { return io.is_same_file(out, input) }
+  existing = io.stat(out) else return false
+  if stdin_file is some(input) { return existing.is_same_file(input) }
+
+  // A pipe doesn't say where its bytes came from, so a file that has just those bytes counts.
+  existing.kind == :file and existing.size == source.size and io.read(out) == source
 }
 
 // Returns the exit code for the survey.
@@ -40,12 +58,17 @@ fn print_report(text: Str, findings: Survey) -> u8 {
 }
 
 fn run_plan(file: cli.FileOrDash, options: PlanOptions) -> u8 {
-  orchard = read_orchard(file)
+  stdin_file = stat_stdin()
+  source = read_source(file)
+  orchard = decode_orchard(file, source)
 
   // A plan doesn't say which crop each pollinizer replaced, so the input couldn't be recovered.
-  if options.out is some(out) and file.path() is some(input) {
-    is_input = io.is_same_file(out.path(), input) catch e { fail Failure.write_failed("{e}") }
-    if is_input { fail Failure.bad_input("--out would overwrite the input") }
+  if options.out is some(out) {
+    would_overwrite = is_input(out.path(), file, stdin_file, source) catch e {
+      fail Failure.write_failed("{e}")
+    }
+
+    if would_overwrite { fail Failure.bad_input("--out would overwrite the input") }
   }
 
   plan = planner.plan(orchard, options.effort)
@@ -62,7 +85,7 @@ fn run(command: Command) -> u8 {
   match command {
     :plan(file, options) => run_plan(file, options)
     :check(file) => {
-      orchard = read_orchard(file)
+      orchard = decode_orchard(file, read_source(file))
       findings = survey.check(orchard)
       print_report(report.describe(orchard, findings), findings)
     }

@@ -80,6 +80,23 @@ test "plan won't overwrite its input" with scenarios {
   })
 }
 
+test "plan won't overwrite a file whose bytes were piped to it" with scenarios {
+  with_orchard("G G G", () => {
+    expect run_command("plan - -o in", input: orchard_json("G G G"))
+      == CommandResult { exit_code: 2, stderr: "pollinizer: --out would overwrite the input\n" }
+    expect read_file("in") == orchard_json("G G G")
+  })
+}
+
+test "plan saves a piped orchard to a new file, or over another of the same size" with scenarios {
+  with_orchard("G G .", () => {
+    out = each("new", "in")
+    expect run_command("plan - -o {out}", input: orchard_json("G G G"))
+      == CommandResult { stdout: full_report }
+    expect run_command("check {out}") == CommandResult { stdout: full_report }
+  })
+}
+
 test "plan exits with 3 if it can't save" with scenarios {
   with_orchard("G G G", () => {
     expect run_command("plan in -o no/planned") == CommandResult {

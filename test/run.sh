@@ -43,6 +43,27 @@ mv out planned.txt
 expect_exit 0 "$PROGRAM" check planned.json
 diff planned.txt out
 
+# The input is kept, by whatever name or route it arrives.
+cp bare.json copy.json
+ln bare.json hard.json
+ln -s bare.json soft.json
+expect_input_kept() {
+  expect_exit 2 "$PROGRAM" plan "$@"
+  expect_text err '--out would overwrite the input'
+  cmp bare.json copy.json
+}
+
+for name in bare.json hard.json soft.json; do
+  expect_input_kept bare.json --out "$name"
+  expect_input_kept - --out "$name" < bare.json
+  expect_input_kept - --out "$name" <> bare.json
+  cat bare.json | expect_input_kept - --out "$name"
+done
+
+# A copy of the input is another file.
+expect_exit 0 "$PROGRAM" plan - --out copy.json < bare.json
+cmp copy.json planned.json
+
 expect_exit 2 "$PROGRAM" check missing
 expect_text err 'no such file or folder'
 
