@@ -17,7 +17,8 @@
 4. A tree is called unserved only if nothing in the layout serves it, and the reason is true.
 5. A plan changes my map only by turning cropping spots into pollinizers. Nothing is planted on an
    unusable spot.
-6. No spot is given up for nothing: each new pollinizer is the only donor of some cropping tree.
+6. No spot is given up for nothing: each new pollinizer is the only donor of some cropping tree,
+   which the crop that it replaced wouldn't have served.
 
 ## Other rules
 - A donor at exactly the farthest useful distance is close enough. Unusable spots don't block pollen.

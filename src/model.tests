@@ -88,26 +88,39 @@ pub fn Model.count_unserved_with_hope(self) -> Int {
   @survey().unserved.count(entry => entry.reason is not :no_suitable_variety(_))
 }
 
-// Counts the cropping trees whose only donor stands at `spot`.
-pub fn Model.count_dependents(self, spot: Position) -> Int {
-  @trees.count(tree => tree.is_cropping and @donors(tree).map(donor => donor.at) == [spot])
+// Returns the indexes of the trees that differ from those in the grower's map.
+pub fn Model.changes_from(self, map: Model) -> List<Size> {
+  List.filled_by(@trees.size, index => Size(index)).filter(i => @trees[i] != map.trees[i])
+}
+
+// Counts the cropping trees that would lose their last donor, if the trees at `indexes` were put
+// back as the grower's map has them. Those trees themselves aren't counted.
+pub fn Model.count_dependents(self, map: Model, indexes: [Size]) -> Int {
+  var restored = copy self
+  for index in indexes { restored.trees[index] = map.trees[index] }
+  @trees.count(tree => {
+    tree.is_cropping and not @donors(tree).is_empty() and restored.donors(tree).is_empty()
+  })
 }
 
 // Tries every layout in which each new pollinizer is needed, and returns the fewest unserved trees
 // that some variety suits, and then the fewest new pollinizers.
-pub fn Model.best_possible(self, from: Size = 0, new_spots: [Position] = []) -> (Int, Int) {
+pub fn Model.best_possible(self) -> (Int, Int) { @best_from(self, 0) }
+
+fn Model.best_from(self, map: Model, from: Size) -> (Int, Int) {
   if from == @trees.size {
-    if new_spots.any(spot => @count_dependents(spot) == 0) { return (Int.max_value(), 0) }
-    return (@count_unserved_with_hope(), new_spots.size)
+    changes = @changes_from(map)
+    if changes.any(index => @count_dependents(map, [index]) == 0) { return (Int.max_value(), 0) }
+    return (@count_unserved_with_hope(), changes.size)
   }
 
-  var best = @best_possible(from + 1, new_spots)
+  var best = @best_from(map, from + 1)
   tree = @trees[from]
   if not tree.is_cropping { return best }
   for variety in 0..@description.varieties.size {
     var changed = copy self
     changed.trees[from] = Tree { at: tree.at, variety, is_cropping: false }
-    outcome = changed.best_possible(from + 1, new_spots + [tree.at])
+    outcome = changed.best_from(map, from + 1)
     if outcome < best { best = outcome }
   }
 

@@ -1,6 +1,6 @@
 import ./grid { Distance }
 import ./model { Model }
-import ./samples { apple_orchard, at, random_description }
+import ./samples { apple_orchard, at, orchard_of, random_description }
 import ./survey { Unserved }
 
 fn planned_map(take map: List<Text>) -> List<Text> {
@@ -23,6 +23,15 @@ test "trees that nothing can pollinate are reported, and not replaced" {
   result = plan(apple_orchard(["R R R R"]))
   expect result.layout == apple_orchard(["R R R R"])
   expect result.survey.unserved.size == 4
+}
+
+// Crab would suit the Rome, but the only spot in its reach is that of the Jonagold's donor.
+test "a tree that already does a pollinizer's work is reported, and not replaced" {
+  crab_pairings = each("C>R", "C>R C>G")
+  orchard = orchard_of("R>G G>J {crab_pairings}", ["R G J"])
+  result = plan(orchard)
+  expect result.layout == orchard
+  expect result.survey.unserved.map(entry => entry.tree) == [at(0, 0)]
 }
 
 test "an isolated tree is reported, and the rest are still served" {
@@ -51,7 +60,7 @@ test "a plan is truthful, loses no ground, and needs each of its new pollinizers
   for index, tree in after.trees {
     if tree == before.trees[index] { continue }
     expect before.trees[index].is_cropping and not tree.is_cropping
-    expect after.count_dependents(tree.at) > 0
+    expect after.count_dependents(before, [index]) > 0
   }
 }
 

@@ -48,6 +48,20 @@ pub fn apple_orchard(take map: List<Text>, max_distance: Distance = 1) -> Orchar
   Orchard.new(describe_apples(map, max_distance))
 }
 
+// Makes an orchard from pairings such as "A>B B>C", in which A fertilizes B. All of its varieties
+// bloom together, and each tree reaches only the four spots beside it.
+pub fn orchard_of(pairings: Str, take map: List<Text>) -> Orchard {
+  var receivers = Map<Text, List<Text>>()
+  for pairing in pairings.words() {
+    (donor, some(receiver)) = pairing.cut('>') else panic("a pairing has a >")
+    receivers.get_or_insert(donor, []).push(receiver)
+    _ = receivers.get_or_insert(receiver, [])
+  }
+
+  varieties = receivers.map((name, fertilizes) => variety(name, name, april(10, 20), fertilizes))
+  Orchard.new(Description { ..describe_apples(map), varieties })
+}
+
 // Draws an orchard of up to four varieties, with any pairings, blooms, spacing and map.
 pub fn random_description(seed: u32, max_rows: Int, max_columns: Int) -> Description {
   var rng = random.new(seed)

@@ -17,7 +17,7 @@ pub type Draft {
   donor_count: List<Int>,
   // The sum of those donors' spots, which names the donor when there's just one.
   donor_sum: List<Int>,
-  // How many cropping trees have each spot as their only donor.
+  // How many cropping trees would lose their only donor, if each spot were given back to its crop.
   dependents: List<Int>,
   // These hold every spot that became unserved or needless, and some that no longer are.
   maybe_unserved: List<SpotId>,
@@ -43,7 +43,7 @@ pub fn Draft.new(site: Site) -> Draft {
 
   for tree in site.crop_spots {
     for offset in site.offsets {
-      if site.suited_by(site.original[tree + offset])[site.receiver[tree]] {
+      if site.already_serves(tree + offset, tree) {
         draft.donor_count[tree] += 1
         draft.donor_sum[tree] += tree + offset
       }
@@ -68,7 +68,8 @@ fn Draft.variety_on(self, spot: SpotId) -> VarietyId { @pollinizer[spot] else @s
 fn Draft.add_to_totals(edit self, tree: SpotId) {
   if @donor_count[tree] > 1 or not @needs_donor(tree) { return }
   if @donor_count[tree] == 1 {
-    @dependents[@donor_sum[tree]] += 1
+    donor = @donor_sum[tree]
+    if not @site.already_serves(donor, tree) { @dependents[donor] += 1 }
   } else {
     @cost.unserved += 1
     @maybe_unserved.push(tree)
@@ -79,6 +80,7 @@ fn Draft.remove_from_totals(edit self, tree: SpotId) {
   if @donor_count[tree] > 1 or not @needs_donor(tree) { return }
   if @donor_count[tree] == 1 {
     donor = @donor_sum[tree]
+    if @site.already_serves(donor, tree) { return }
     @dependents[donor] -= 1
     if @is_needless(donor) { @maybe_needless.push(donor) }
   } else {
@@ -140,7 +142,8 @@ pub fn Draft.take_newly_unserved(edit self) -> List<SpotId> {
   replace(edit @maybe_unserved, []).filter(tree => @is_unserved(tree))
 }
 
-// Gives spots back to their crops, until each new pollinizer is the only donor of some tree.
+// Gives spots back to their crops, until each new pollinizer is the only donor of some tree that
+// the crop wouldn't serve.
 pub fn Draft.drop_needless(edit self) {
   while @maybe_needless.pop() is some(spot) {
     if @is_needless(spot) { @plant(spot, none) }

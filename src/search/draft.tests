@@ -41,7 +41,8 @@ test "the end of one row is not beside the start of the next" {
 test "after any changes, the counts match the model's" (seed: u32) {
   description = random_description(seed, 5, 5)
   site = Site.new(Orchard.new(description))
-  var draft = Draft.new(site), model = Model.new(description), rng = random.new(seed)
+  map = Model.new(description)
+  var draft = Draft.new(site), model = copy map, rng = random.new(seed)
   for _ in 0..12 {
     spot = rng.choice(site.crop_spots) else return
     index = model.trees.find_where(tree => tree.at == site.position_of(spot))
@@ -59,6 +60,8 @@ test "after any changes, the counts match the model's" (seed: u32) {
 
     model.trees[index].is_cropping = variety == site.no_variety
     expect draft.cost.unserved == model.count_unserved_with_hope()
-    expect draft.dependents[spot] == model.count_dependents(site.position_of(spot))
+    for other, tree in model.trees {
+      expect draft.dependents[site.spot_at(tree.at)] == model.count_dependents(map, [other])
+    }
   }
 }

@@ -100,3 +100,8 @@ pub fn Site.suited_by(self, donor: VarietyId) -> [Bool] {
   count = @no_variety + 1
   @suitable[donor * count..(donor + 1) * count]
 }
+
+// Whether what the grower has on `spot` suits a tree in its reach.
+pub fn Site.already_serves(self, spot: SpotId, tree: SpotId) -> Bool {
+  @suited_by(@original[spot])[@receiver[tree]]
+}
