@@ -30,6 +30,7 @@
 - The planner serves as many trees as it can, and only then saves spots. Any cropping spot may be
   given up, even a variety's last.
 - The planner doesn't give up a spot just to be rid of a tree that it can't serve. It reports the tree.
+  Nor does it give up several, for pollinizers that only stand in for each other's crops.
 - A plan that isn't full is still printed and saved.
 - `--out` refuses to overwrite the input, even when that's standard input. A pipe doesn't say which
   file it came from, so there `--out` refuses any file that has exactly the bytes that were piped.

@@ -103,15 +103,25 @@ pub fn Model.count_dependents(self, map: Model, indexes: [Size]) -> Int {
   })
 }
 
-// Tries every layout in which each new pollinizer is needed, and returns the fewest unserved trees
+// Whether some of the new pollinizers could be given back together, at no cost to any other tree.
+pub fn Model.has_needless_group(self, map: Model) -> Bool {
+  var groups: List<List<Size>> = [[]]
+  for index in @changes_from(map) {
+    larger = groups.map(group => group + [index])
+    groups.append(larger)
+  }
+
+  groups[1..].any(group => @count_dependents(map, group) == 0)
+}
+
+// Tries every layout that has no needless pollinizers, and returns the fewest unserved trees
 // that some variety suits, and then the fewest new pollinizers.
 pub fn Model.best_possible(self) -> (Int, Int) { @best_from(self, 0) }
 
 fn Model.best_from(self, map: Model, from: Size) -> (Int, Int) {
   if from == @trees.size {
-    changes = @changes_from(map)
-    if changes.any(index => @count_dependents(map, [index]) == 0) { return (Int.max_value(), 0) }
-    return (@count_unserved_with_hope(), changes.size)
+    if @has_needless_group(map) { return (Int.max_value(), 0) }
+    return (@count_unserved_with_hope(), @changes_from(map).size)
   }
 
   var best = @best_from(map, from + 1)

@@ -4,6 +4,7 @@ import random
 import ./orchard { Orchard, VarietyId }
 import ./search/draft { Draft }
 import ./search/greedy { fill_gaps, visits_per_move }
+import ./search/groups { drop_needless_groups }
 import ./search/patterns { try_patterns }
 import ./search/refine { refine }
 import ./search/site { Site }
@@ -55,5 +56,6 @@ fn search(site: Site, effort: Int) -> List<VarietyId?> {
   }
 
   refine(edit draft, rounds, edit rng)
+  drop_needless_groups(edit draft, site.crop_spots)
   draft.pollinizer
 }

@@ -1,3 +1,4 @@
+import random
 import ./grid { Distance }
 import ./model { Model }
 import ./samples { apple_orchard, at, orchard_of, random_description }
@@ -32,6 +33,26 @@ test "a tree that already does a pollinizer's work is reported, and not replaced
   result = plan(orchard)
   expect result.layout == orchard
   expect result.survey.unserved.map(entry => entry.tree) == [at(0, 0)]
+}
+
+// With *C on the A's spot and *A on the C's, each would be some tree's only donor.
+test "two trees don't trade places as pollinizers, just to be rid of both" {
+  orchard = orchard_of("A>B B>E C>D D>F X>A Y>C", [". A B E", "F D C ."])
+  result = plan(orchard)
+  expect result.layout == orchard
+  expect result.survey.unserved.map(entry => entry.tree) == [at(0, 1), at(1, 2)]
+}
+
+test "nor do they with a few more pairings" (seed: u32, effort: LowEffort) {
+  names = ["A", "B", "C", "D", "E", "F", "X", "Y"]
+  var rng = random.new(seed), pairings = "A>B B>E C>D D>F X>A Y>C"
+  for _ in 0..rng.below(5) { pairings.add(" {names[rng.below(8)]}>{names[rng.below(8)]}") }
+
+  orchard = orchard_of(pairings, [". A B E", "F D C ."])
+  before = Model.new(orchard.describe())
+  after = Model.new(plan(orchard, effort * 10).layout.describe())
+  expect not after.has_needless_group(before)
+  expect after.count_unserved_with_hope() <= before.count_unserved_with_hope()
 }
 
 test "an isolated tree is reported, and the rest are still served" {

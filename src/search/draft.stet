@@ -63,6 +63,8 @@ pub fn Draft.is_unserved(self, spot: SpotId) -> Bool {
   @donor_count[spot] == 0 and @needs_donor(spot)
 }
 
+pub fn Draft.is_served(self, spot: SpotId) -> Bool { @donor_count[spot] > 0 and @needs_donor(spot) }
+
 fn Draft.variety_on(self, spot: SpotId) -> VarietyId { @pollinizer[spot] else @site.original[spot] }
 
 fn Draft.add_to_totals(edit self, tree: SpotId) {
@@ -152,6 +154,8 @@ pub fn Draft.drop_needless(edit self) {
 
 // Sets the point that `undo_to_mark` goes back to.
 pub fn Draft.mark(edit self) { @history.clear() }
+
+pub fn Draft.changed_since_mark(self) -> List<SpotId> { @history.map(((spot, _)) => spot) }
 
 pub fn Draft.undo_to_mark(edit self) {
   changes = replace(edit @history, [])

@@ -3,6 +3,7 @@
 import random { Rng }
 import ./draft { Draft }
 import ./greedy { fill_gaps }
+import ./groups { drop_needless_groups }
 import ./site { SpotId }
 
 pub fn refine(edit draft: Draft, rounds: Int, edit rng: Rng) {
@@ -43,6 +44,12 @@ fn rework(edit draft: Draft, tree: SpotId, edit rng: Rng) {
   }
 
   fill_gaps(edit draft, edit rng)
+
+  // Having fewer unserved trees is no gain, if they were only made into pollinizers.
+  if draft.cost.unserved < before.unserved {
+    drop_needless_groups(edit draft, draft.changed_since_mark())
+  }
+
   if draft.cost > before { draft.undo_to_mark() }
 }
 
