@@ -186,7 +186,8 @@ spec fn is_kept_or_given_up(before: Spot, after: Spot) -> Bool {
 
 // Puts a pollinizer in place of a cropping tree.
 pub fn Orchard.give_up(edit self, at: Position, pollinizer: VarietyId) {
-  require @grid.has(at), @spot(at) is :crop(_), pollinizer < @varieties.size
+  require pollinizer < @varieties.size
+  proved require @grid.has(at) and @rows[at.row][at.column] is :crop(_)
 
   @rows[at.row][at.column] = :pollinizer(pollinizer)
 }

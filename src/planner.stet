@@ -2,6 +2,7 @@
 // donors in a plan come from the same check that an existing orchard gets.
 import random
 import ./orchard { Orchard, VarietyId }
+import ./proposals { adopt }
 import ./search/draft { Draft }
 import ./search/greedy { fill_gaps, visits_per_move }
 import ./search/groups { drop_needless_groups }
@@ -29,13 +30,7 @@ pub fn plan(orchard: Orchard, effort: Effort = default_effort) -> Plan {
 
   site = Site.new(orchard)
   pollinizers = search(site, effort)
-  var layout = orchard
-  for spot in site.crop_spots {
-    invariant layout.only_gives_up_crops_of(orchard)
-
-    if pollinizers[spot] is some(variety) { layout.give_up(site.position_of(spot), variety) }
-  }
-
+  layout = adopt(orchard, at => pollinizers[site.spot_at(at)])
   survey = check(layout)
   Plan { layout, survey }
 }
