@@ -1,5 +1,5 @@
 // Checks a layout: names a donor for each cropping tree, or says why it has none.
-import ./grid { Position }
+import ./grid { Grid, Position }
 import ./orchard { Orchard, VarietyId }
 import ./reasons { Reason, explain }
 import ./varieties { can_pollinate }
@@ -29,6 +29,21 @@ pub spec fn serves(orchard: Orchard, donor: Position, tree: Position) -> Bool {
     )
 }
 
+// Of two that are equally near, the first in the map's order is preferred.
+spec fn is_preferred(grid: Grid, tree: Position, donor: Position, other: Position) -> Bool {
+  to_donor = grid.exact_squared_distance(donor, tree)
+  to_other = grid.exact_squared_distance(other, tree)
+  to_donor < to_other or (to_donor == to_other and is_before(donor, other.row, other.column))
+}
+
+spec fn is_nearest_donor(orchard: Orchard, donor: Position, tree: Position) -> Bool {
+  serves(orchard, donor, tree) and every other: Position {
+    if other != donor and serves(orchard, other, tree) {
+      is_preferred(orchard.grid, tree, donor, other)
+    }
+  }
+}
+
 spec fn has_no_donor(orchard: Orchard, tree: Position) -> Bool {
   is_cropping(orchard, tree) and every donor: Position { not serves(orchard, donor, tree) }
 }
@@ -39,7 +54,7 @@ spec fn Survey.mentions(self, tree: Position) -> Bool {
 
 // Every entry is right, and no cropping tree before this spot in the map's order is left out.
 spec fn Survey.is_true_up_to(self, orchard: Orchard, row: Int, column: Int) -> Bool {
-  (every entry in @served { serves(orchard, entry.donor, entry.tree) })
+  (every entry in @served { is_nearest_donor(orchard, entry.donor, entry.tree) })
     and (every entry in @unserved { has_no_donor(orchard, entry.tree) })
     and every tree: Position {
       if is_cropping(orchard, tree) and is_before(tree, row, column) { @mentions(tree) }
@@ -54,10 +69,25 @@ spec fn is_before(at: Position, row: Int, column: Int) -> Bool {
   at.row < row or (at.row == row and at.column < column)
 }
 
-spec fn has_no_donor_before(orchard: Orchard, tree: Position, row: Int, column: Int) -> Bool {
-  every donor: Position {
-    if is_before(donor, row, column) { not serves(orchard, donor, tree) }
-  }
+// `nearest` is the best of the donors before this spot in the map's order, or none if there's none.
+spec fn is_nearest_up_to(
+  orchard: Orchard,
+  nearest: Position?,
+  tree: Position,
+  row: Int,
+  column: Int,
+) -> Bool {
+  (if nearest is some(donor) {
+    serves(orchard, donor, tree) and is_before(donor, row, column)
+  } else {
+    true
+  })
+    and every other: Position {
+      if is_before(other, row, column) and serves(orchard, other, tree) {
+        nearest is some(donor)
+          and (other == donor or is_preferred(orchard.grid, tree, donor, other))
+      }
+    }
 }
 
 // Whether every cropping tree has a donor.
@@ -84,11 +114,10 @@ pub fn check(orchard: Orchard) -> Survey {
   survey
 }
 
-// Of two that are equally near, returns the first in the map's order.
 fn nearest_donor(orchard: Orchard, tree: Position, receiver: VarietyId) -> Position? {
   proved require orchard.grid.has(tree) and orchard.rows[tree.row][tree.column] == :crop(receiver)
   claim if result is some(donor) {
-    serves(orchard, donor, tree)
+    is_nearest_donor(orchard, donor, tree)
   } else {
     has_no_donor(orchard, tree)
   }
@@ -96,10 +125,12 @@ fn nearest_donor(orchard: Orchard, tree: Position, receiver: VarietyId) -> Posit
   window = orchard.grid.window(tree)
   var nearest: Position? = none, least = 0
   for row in window.first_row..window.end_row {
-    invariant nearest is not none or has_no_donor_before(orchard, tree, row, 0)
+    invariant is_nearest_up_to(orchard, nearest, tree, row, 0)
+    invariant if nearest is some(at) { least == orchard.grid.exact_squared_distance(at, tree) }
 
     for column in window.first_column..window.end_column {
-      invariant nearest is not none or has_no_donor_before(orchard, tree, row, column)
+      invariant is_nearest_up_to(orchard, nearest, tree, row, column)
+      invariant if nearest is some(at) { least == orchard.grid.exact_squared_distance(at, tree) }
 
       donor = Position { row, column }
       giver = orchard.spot(donor).variety() else continue
