@@ -30,6 +30,11 @@ pub spec fn Grid.is_close(self, a: Position, b: Position) -> Bool {
   @exact_squared_distance(a, b) <= @max_distance.units * @max_distance.units
 }
 
+// Whether `at` comes before this spot in the map's order.
+pub spec fn is_before(at: Position, row: Int, column: Int) -> Bool {
+  at.row < row or (at.row == row and at.column < column)
+}
+
 pub spec fn Window.has(self, at: Position) -> Bool {
   @first_row <= at.row < @end_row and @first_column <= at.column < @end_column
 }

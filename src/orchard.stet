@@ -206,6 +206,12 @@ pub fn Orchard.suits(self, donor: VarietyId, receiver: VarietyId) -> Bool {
 
 // Returns the varieties that would serve `receiver`, if they stood close enough.
 pub fn Orchard.donors_for(self, receiver: VarietyId) -> List<VarietyId> {
+  require receiver < @varieties.size
+  claim every donor in result { donor < @varieties.size }
+  claim every donor in 0..@varieties.size {
+    result.has(donor) == can_pollinate(@varieties[donor], @varieties[receiver], @min_shared_days)
+  }
+
   var donors = List<VarietyId>()
   for donor in 0..@varieties.size {
     if @suits(donor, receiver) { donors.push(donor) }

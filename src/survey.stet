@@ -1,5 +1,5 @@
 // Checks a layout: names a donor for each cropping tree, or says why it has none.
-import ./grid { Grid, Position }
+import ./grid { Grid, Position, is_before }
 import ./orchard { Orchard, VarietyId }
 import ./reasons { Reason, explain }
 import ./varieties { can_pollinate }
@@ -48,6 +48,12 @@ spec fn has_no_donor(orchard: Orchard, tree: Position) -> Bool {
   is_cropping(orchard, tree) and every donor: Position { not serves(orchard, donor, tree) }
 }
 
+spec fn Unserved.is_true_of(self, orchard: Orchard) -> Bool {
+  has_no_donor(orchard, @tree)
+    and orchard.rows[@tree.row][@tree.column] is :crop(receiver)
+    and @reason.is_true_of(orchard, @tree, receiver)
+}
+
 spec fn Survey.mentions(self, tree: Position) -> Bool {
   @served.any(entry => entry.tree == tree) or @unserved.any(entry => entry.tree == tree)
 }
@@ -55,7 +61,7 @@ spec fn Survey.mentions(self, tree: Position) -> Bool {
 // Every entry is right, and no cropping tree before this spot in the map's order is left out.
 spec fn Survey.is_true_up_to(self, orchard: Orchard, row: Int, column: Int) -> Bool {
   (every entry in @served { is_nearest_donor(orchard, entry.donor, entry.tree) })
-    and (every entry in @unserved { has_no_donor(orchard, entry.tree) })
+    and (every entry in @unserved { entry.is_true_of(orchard) })
     and every tree: Position {
       if is_cropping(orchard, tree) and is_before(tree, row, column) { @mentions(tree) }
     }
@@ -63,10 +69,6 @@ spec fn Survey.is_true_up_to(self, orchard: Orchard, row: Int, column: Int) -> B
 
 pub spec fn Survey.is_true_of(self, orchard: Orchard) -> Bool {
   @is_true_up_to(orchard, orchard.grid.row_count, 0)
-}
-
-spec fn is_before(at: Position, row: Int, column: Int) -> Bool {
-  at.row < row or (at.row == row and at.column < column)
 }
 
 // `nearest` is the best of the donors before this spot in the map's order, or none if there's none.

@@ -51,6 +51,24 @@ pub spec fn can_pollinate(donor: Variety, receiver: Variety, min_shared_days: In
     and bloom_together(donor.bloom, receiver.bloom, min_shared_days)
 }
 
+// The mismatch is in the way, and none that comes before it is.
+pub spec fn Mismatch.is_true_of(
+  self,
+  donor: Variety,
+  receiver: Variety,
+  min_shared_days: Int,
+) -> Bool {
+  is_paired = donor.fertilizes.has(receiver.name)
+  match self {
+    :incompatible => not is_paired
+    :sterile_pollen => is_paired and donor.has_sterile_pollen
+    :short_bloom(days) => is_paired
+      and not donor.has_sterile_pollen
+      and days < min_shared_days
+      and days == shared_days(donor.bloom, receiver.bloom)
+  }
+}
+
 // Counts the days on which both are in flower.
 pub fn shared_days(a: Bloom, b: Bloom) -> Int {
   claim result >= 0
@@ -65,14 +83,7 @@ pub fn shared_days(a: Bloom, b: Bloom) -> Int {
 // Returns none if `donor` can pollinate `receiver`, and otherwise the first thing in the way.
 pub fn find_mismatch(donor: Variety, receiver: Variety, min_shared_days: Days) -> Mismatch? {
   claim (result is none) == can_pollinate(donor, receiver, min_shared_days)
-  claim if result is some(mismatch) {
-    match mismatch {
-      :incompatible => not donor.fertilizes.has(receiver.name)
-      :sterile_pollen => donor.has_sterile_pollen
-      :short_bloom(days) =>
-        days < min_shared_days and days == shared_days(donor.bloom, receiver.bloom)
-    }
-  }
+  claim if result is some(mismatch) { mismatch.is_true_of(donor, receiver, min_shared_days) }
 
   if not donor.fertilizes.has(receiver.name) { return :incompatible }
   if donor.has_sterile_pollen { return :sterile_pollen }
