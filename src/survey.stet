@@ -67,8 +67,23 @@ spec fn Survey.is_true_up_to(self, orchard: Orchard, row: Int, column: Int) -> B
     }
 }
 
+// Each list is in the map's order with no tree in it twice, and ends before this spot.
+spec fn Survey.is_in_order_up_to(self, row: Int, column: Int) -> Bool {
+  is_in_order(@served.map(entry => entry.tree), row, column)
+    and is_in_order(@unserved.map(entry => entry.tree), row, column)
+}
+
+spec fn is_in_order(trees: [Position], row: Int, column: Int) -> Bool {
+  every later in 0..trees.size {
+    is_before(trees[later], row, column) and every earlier in 0..later {
+      is_before(trees[earlier], trees[later].row, trees[later].column)
+    }
+  }
+}
+
 pub spec fn Survey.is_true_of(self, orchard: Orchard) -> Bool {
   @is_true_up_to(orchard, orchard.grid.row_count, 0)
+    and @is_in_order_up_to(orchard.grid.row_count, 0)
 }
 
 // `nearest` is the best of the donors before this spot in the map's order, or none if there's none.
@@ -102,6 +117,7 @@ pub fn check(orchard: Orchard) -> Survey {
   for row in 0..orchard.grid.row_count {
     for column in 0..orchard.grid.column_count {
       invariant survey.is_true_up_to(orchard, row, column)
+      invariant survey.is_in_order_up_to(row, column)
 
       tree = Position { row, column }
       :crop(receiver) = orchard.spot(tree) else continue
