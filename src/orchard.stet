@@ -72,6 +72,7 @@ pub type Orchard {
   claim every row in @rows {
     every spot in row { is_known(spot, @varieties.size) }
   }
+  claim are_distinct(@varieties)
   claim is_donor_table(@suitable_donors, @varieties, @min_shared_days)
 
 spec fn is_known(spot: Spot, variety_count: Int) -> Bool {
@@ -87,7 +88,47 @@ spec fn is_donor_table(table: [List<Bool>], varieties: [Variety], min_shared_day
   }
 }
 
+// The orchard has the grower's own lengths and varieties, and each spot is what the map says.
+pub spec fn Orchard.is_described_by(self, description: Description) -> Bool {
+  @grid.row_spacing == description.row_spacing
+    and @grid.tree_spacing == description.tree_spacing
+    and @grid.max_distance == description.max_distance
+    and @min_shared_days == description.min_shared_days
+    and @varieties == description.varieties
+    and spells_rows(description.map, @rows, description.varieties)
+}
+
+spec fn spells_rows(map: [Text], rows: [List<Spot>], varieties: [Variety]) -> Bool {
+  rows.size == map.size and every row in 0..map.size { spells_row(map[row], rows[row], varieties) }
+}
+
+spec fn spells_row(line: Str, row: [Spot], varieties: [Variety]) -> Bool {
+  words = line.word_list()
+  row.size == words.size
+    and every column in 0..words.size { spells(words[column], row[column], varieties) }
+}
+
+spec fn spells(word: [u8], spot: Spot, varieties: [Variety]) -> Bool {
+  match spot {
+    :unusable => word == "."
+    :crop(id) => id < varieties.size and word == varieties[id].code
+    :pollinizer(id) => id < varieties.size and word == "*" + varieties[id].code
+  }
+}
+
+// A name or a code stands for just one variety.
+spec fn are_distinct(varieties: [Variety]) -> Bool {
+  every later in 0..varieties.size {
+    every earlier in 0..later {
+      varieties[earlier].name != varieties[later].name
+        and varieties[earlier].code != varieties[later].code
+    }
+  }
+}
+
 pub fn Orchard.new(description: Description) -> Orchard {
+  claim if succeeds { result.is_described_by(description) }
+
   check_varieties(description.varieties)
   rows = read_map(description.map, description.varieties)
   column_count = rows.first()?.size else 0
@@ -123,6 +164,8 @@ fn make_donor_table(varieties: [Variety], min_shared_days: Days) -> List<List<Bo
 }
 
 fn check_varieties(varieties: [Variety]) {
+  claim if succeeds { are_distinct(varieties) }
+
   var names = Set<Text>(), codes = Set<Text>()
   for variety in varieties {
     if names.has(variety.name) { fail Problem.repeated_name(variety.name) }
@@ -145,25 +188,33 @@ fn read_map(map: [Text], varieties: [Variety]) -> List<List<Spot>> {
     }
   }
 
+  claim if succeeds { spells_rows(map, result, varieties) }
+
   var rows = List<List<Spot>>()
-  for line in map {
-    var row = List<Spot>()
-    for word in line.words() {
-      if word == "." {
-        row.push(:unusable)
-        continue
-      }
+  for index, line in map { rows.push(read_row(line, index, varieties)) }
+  rows
+}
 
-      code = word.trim_prefix("*")
-      id = varieties.find_where(variety => variety.code == code)
-        else fail Problem.unknown_code(rows.size + 1, row.size + 1, code)
-      row.push(if word.starts_with("*") { :pollinizer(id) } else { :crop(id) })
-    }
+fn read_row(line: Str, row: Size, varieties: [Variety]) -> List<Spot> {
+  claim if succeeds { spells_row(line, result, varieties) }
 
-    rows.push(row)
+  var spots = List<Spot>()
+  for word in line.words() {
+    spot = read_spot(word, varieties)
+      else fail Problem.unknown_code(row + 1, spots.size + 1, word.trim_prefix("*"))
+    spots.push(spot)
   }
 
-  rows
+  spots
+}
+
+fn read_spot(word: Str, varieties: [Variety]) -> Spot? {
+  claim if result is some(spot) { spells(word, spot, varieties) }
+
+  if word == "." { return :unusable }
+  code = word.trim_prefix("*")
+  id = try varieties.find_where(variety => variety.code == code)
+  if word.starts_with("*") { :pollinizer(id) } else { :crop(id) }
 }
 
 pub fn Orchard.spot(self, at: Position) -> Spot { @rows[at.row][at.column] }
