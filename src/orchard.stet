@@ -126,7 +126,34 @@ spec fn are_distinct(varieties: [Variety]) -> Bool {
   }
 }
 
+// Each pairing names a listed variety.
+spec fn are_pairings_known(varieties: [Variety]) -> Bool {
+  every donor in varieties {
+    every name in donor.fertilizes { varieties.any(variety => variety.name == name) }
+  }
+}
+
+spec fn is_known_word(word: [u8], varieties: [Variety]) -> Bool {
+  word == "." or varieties.any(variety => word == variety.code or word == "*" + variety.code)
+}
+
+spec fn is_readable(line: Str, varieties: [Variety]) -> Bool {
+  every word in line.word_list() { is_known_word(word, varieties) }
+}
+
+// It has none of the faults that a Problem names.
+pub spec fn Description.is_valid(self) -> Bool {
+  are_distinct(@varieties)
+    and are_pairings_known(@varieties)
+    and not @map.is_empty()
+    and @map[0].word_list().size > 0
+    and every line in @map {
+      is_readable(line, @varieties) and line.word_list().size == @map[0].word_list().size
+    }
+}
+
 pub fn Orchard.new(description: Description) -> Orchard {
+  claim succeeds == description.is_valid()
   claim if succeeds { result.is_described_by(description) }
 
   check_varieties(description.varieties)
@@ -164,10 +191,19 @@ fn make_donor_table(varieties: [Variety], min_shared_days: Days) -> List<List<Bo
 }
 
 fn check_varieties(varieties: [Variety]) {
-  claim if succeeds { are_distinct(varieties) }
+  claim succeeds == (are_distinct(varieties) and are_pairings_known(varieties))
 
   var names = Set<Text>(), codes = Set<Text>()
-  for variety in varieties {
+  for index, variety in varieties {
+    invariant are_distinct(varieties[..index])
+    invariant every name: Text {
+      names.has(name) == varieties[..index].any(each => each.name == name)
+    }
+
+    invariant every code: Text {
+      codes.has(code) == varieties[..index].any(each => each.code == code)
+    }
+
     if names.has(variety.name) { fail Problem.repeated_name(variety.name) }
     if codes.has(variety.code) { fail Problem.repeated_code(variety.code) }
     names.add(variety.name)
@@ -182,6 +218,7 @@ fn check_varieties(varieties: [Variety]) {
 }
 
 fn read_map(map: [Text], varieties: [Variety]) -> List<List<Spot>> {
+  claim succeeds == every line in map { is_readable(line, varieties) }
   claim if succeeds {
     every row in result {
       every spot in row { is_known(spot, varieties.size) }
@@ -196,6 +233,7 @@ fn read_map(map: [Text], varieties: [Variety]) -> List<List<Spot>> {
 }
 
 fn read_row(line: Str, row: Size, varieties: [Variety]) -> List<Spot> {
+  claim succeeds == is_readable(line, varieties)
   claim if succeeds { spells_row(line, result, varieties) }
 
   var spots = List<Spot>()
@@ -209,6 +247,7 @@ fn read_row(line: Str, row: Size, varieties: [Variety]) -> List<Spot> {
 }
 
 fn read_spot(word: Str, varieties: [Variety]) -> Spot? {
+  claim (result is not none) == is_known_word(word, varieties)
   claim if result is some(spot) { spells(word, spot, varieties) }
 
   if word == "." { return :unusable }
