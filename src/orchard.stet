@@ -282,6 +282,14 @@ pub fn Orchard.give_up(edit self, at: Position, pollinizer: VarietyId) {
   @rows[at.row][at.column] = :pollinizer(pollinizer)
 }
 
+// Puts back what `earlier` has on the spot.
+pub fn Orchard.give_back(edit self, at: Position, earlier: Orchard) {
+  proved require @grid.has(at) and @only_gives_up_crops_of(earlier)
+  claim @only_gives_up_crops_of(earlier)
+
+  @rows[at.row][at.column] = earlier.spot(at)
+}
+
 pub fn Orchard.count_spots(self, matches: fn(Spot) -> Bool) -> Int {
   @rows.sum(row => row.count(matches))
 }

@@ -2,7 +2,7 @@
 // donors in a plan come from the same check that an existing orchard gets.
 import random
 import ./orchard { Orchard, VarietyId }
-import ./proposals { adopt }
+import ./proposals { adopt, needs_every_change }
 import ./search/draft { Draft }
 import ./search/greedy { fill_gaps, visits_per_move }
 import ./search/groups { drop_needless_groups }
@@ -27,6 +27,7 @@ const max_visits = 5_000_000
 pub fn plan(orchard: Orchard, effort: Effort = default_effort) -> Plan {
   claim result.survey.is_true_of(result.layout)
   claim result.layout.only_gives_up_crops_of(orchard)
+  claim needs_every_change(result.layout, orchard)
 
   site = Site.new(orchard)
   pollinizers = search(site, effort)

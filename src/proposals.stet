@@ -1,11 +1,32 @@
 // Makes a layout from the pollinizers that a search proposes. What's claimed here holds for any
 // proposal, so the search needs no proof.
-import ./grid { Position }
+import ./grid { Position, is_before }
 import ./orchard { Orchard, VarietyId }
+import ./survey { serves }
+
+// The tree would have no donor, if the spot at `donor` had what the grower's map has there.
+spec fn depends_on(layout: Orchard, map: Orchard, tree: Position, donor: Position) -> Bool {
+  serves(layout, donor, tree)
+    and not serves(map, donor, tree)
+    and every other: Position { other == donor or not serves(layout, other, tree) }
+}
+
+spec fn is_needless(layout: Orchard, map: Orchard, at: Position) -> Bool {
+  layout.grid.has(at)
+    and map.grid.has(at)
+    and layout.rows[at.row][at.column] != map.rows[at.row][at.column]
+    and every tree: Position { not depends_on(layout, map, tree, at) }
+}
+
+// Some cropping tree depends on each spot that differs from the grower's map.
+pub spec fn needs_every_change(layout: Orchard, map: Orchard) -> Bool {
+  every at: Position { not is_needless(layout, map, at) }
+}
 
 // `propose` is asked about each cropping spot, and about no other.
 pub fn adopt(map: Orchard, propose: fn(Position) -> VarietyId?) -> Orchard {
   claim result.only_gives_up_crops_of(map)
+  claim needs_every_change(result, map)
 
   var layout = map
   for row in 0..map.grid.row_count {
@@ -19,5 +40,113 @@ pub fn adopt(map: Orchard, propose: fn(Position) -> VarietyId?) -> Orchard {
     }
   }
 
+  give_back_needless(edit layout, map)
   layout
+}
+
+// The search drops needless pollinizers itself, so this normally takes one pass and finds none.
+fn give_back_needless(edit layout: Orchard, map: Orchard) {
+  proved require layout.only_gives_up_crops_of(map)
+  claim layout.only_gives_up_crops_of(map) and needs_every_change(layout, map)
+  claim if needs_every_change(old layout, map) { layout == old layout }
+
+  while find_needless(layout, map) is some(at) {
+    invariant layout.only_gives_up_crops_of(map)
+    invariant if needs_every_change(old layout, map) { layout == old layout }
+
+    layout.give_back(at, map)
+  }
+}
+
+fn find_needless(layout: Orchard, map: Orchard) -> Position? {
+  proved require layout.only_gives_up_crops_of(map)
+  claim if result is some(at) {
+    is_needless(layout, map, at)
+  } else {
+    needs_every_change(layout, map)
+  }
+
+  for row in 0..map.grid.row_count {
+    invariant every at: Position {
+      if at.row < row { not is_needless(layout, map, at) }
+    }
+
+    for column in 0..map.grid.column_count {
+      invariant every at: Position {
+        if is_before(at, row, column) { not is_needless(layout, map, at) }
+      }
+
+      spot = Position { row, column }
+      if layout.spot(spot) == map.spot(spot) { continue }
+      if find_dependent(layout, map, spot) is none { return spot }
+    }
+  }
+
+  none
+}
+
+fn find_dependent(layout: Orchard, map: Orchard, donor: Position) -> Position? {
+  proved require layout.only_gives_up_crops_of(map) and layout.grid.has(donor)
+  claim if result is some(tree) {
+    depends_on(layout, map, tree, donor)
+  } else {
+    every tree: Position { not depends_on(layout, map, tree, donor) }
+  }
+
+  window = layout.grid.window(donor)
+  for row in window.first_row..window.end_row {
+    invariant every at: Position {
+      if at.row < row { not depends_on(layout, map, at, donor) }
+    }
+
+    for column in window.first_column..window.end_column {
+      invariant every at: Position {
+        if is_before(at, row, column) { not depends_on(layout, map, at, donor) }
+      }
+
+      tree = Position { row, column }
+      if not is_donor(layout, donor, tree) or is_donor(map, donor, tree) { continue }
+      if find_other_donor(layout, tree, donor) is none { return tree }
+    }
+  }
+
+  none
+}
+
+fn find_other_donor(layout: Orchard, tree: Position, donor: Position) -> Position? {
+  proved require layout.grid.has(tree)
+  claim if result is some(other) {
+    other != donor and serves(layout, other, tree)
+  } else {
+    every other: Position { other == donor or not serves(layout, other, tree) }
+  }
+
+  window = layout.grid.window(tree)
+  for row in window.first_row..window.end_row {
+    invariant every at: Position {
+      if at.row < row { at == donor or not serves(layout, at, tree) }
+    }
+
+    for column in window.first_column..window.end_column {
+      invariant every at: Position {
+        if is_before(at, row, column) { at == donor or not serves(layout, at, tree) }
+      }
+
+      other = Position { row, column }
+      if other != donor and is_donor(layout, other, tree) { return other }
+    }
+  }
+
+  none
+}
+
+fn is_donor(orchard: Orchard, donor: Position, tree: Position) -> Bool {
+  proved require orchard.grid.has(donor) and orchard.grid.has(tree)
+  claim result == serves(orchard, donor, tree)
+
+  :crop(receiver) = orchard.spot(tree) else return false
+  giver = orchard.spot(donor).variety() else return false
+  donor != tree
+    and orchard.suits(giver, receiver)
+    and orchard.grid.squared_distance(donor, tree) is not none
 }
