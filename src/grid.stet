@@ -66,6 +66,14 @@ pub fn Grid.squared_distance(self, a: Position, b: Position) -> Int? {
 
 // Returns the distance rounded up to a thousandth, or none if the two are out of reach.
 pub fn Grid.distance(self, a: Position, b: Position) -> Length? {
+  claim (result is not none) == @is_close(a, b)
+  claim if result is some(length) {
+    exact = @exact_squared_distance(a, b)
+    length.units >= 0
+      and length.units * length.units >= exact
+      and (length.units == 0 or (length.units - 1) * (length.units - 1) < exact)
+  }
+
   squared = try @squared_distance(a, b)
   root = squared.isqrt()
   Length.units(if root * root == squared { root } else { root + 1 })

@@ -1,5 +1,6 @@
 import ./orchard { Problem }
-import ./samples { random_description }
+import ./samples { describe_apples, random_description }
+import ./varieties { Code, Name, Variety }
 
 const example: [u8] = embed "../examples/apples.json"
 
@@ -39,4 +40,19 @@ test "a mistake in a file is refused, with where and why" {
 test "what's written reads back" (seed: u32) {
   orchard = Orchard.new(random_description(seed, 4, 4))
   expect decode(encode(orchard)) == orchard
+}
+
+fn expect_to_read_back(name: Name, code: Code) {
+  var description = describe_apples(["{code} *{code} G", ". *C {code}"])
+  description.varieties.push(Variety { ..description.varieties[0], name, code, fertilizes: [name] })
+  orchard = Orchard.new(description)
+  expect orchard.rows[0] == [:crop(5), :pollinizer(5), :crop(0)]
+  expect decode(encode(orchard)) == orchard
+}
+
+test "a long or odd name and code read back" {
+  expect_to_read_back(
+    each(" Cox ", `"\`, "Reinette d'Orléans"),
+    each("GG", "G*", "M.9", "É", `"`, "富士"),
+  )
 }
