@@ -31,8 +31,6 @@ pub fn adopt(map: Orchard, propose: fn(Position) -> VarietyId?) -> Orchard {
   var layout = map
   for row in 0..map.grid.row_count {
     for column in 0..map.grid.column_count {
-      invariant layout.only_gives_up_crops_of(map)
-
       at = Position { row, column }
       if layout.spot(at) is :crop(_) and propose(at) is some(variety) {
         layout.give_up(at, variety)
@@ -50,12 +48,7 @@ fn give_back_needless(edit layout: Orchard, map: Orchard) {
   claim layout.only_gives_up_crops_of(map) and needs_every_change(layout, map)
   claim if needs_every_change(old layout, map) { layout == old layout }
 
-  while find_needless(layout, map) is some(at) {
-    invariant layout.only_gives_up_crops_of(map)
-    invariant if needs_every_change(old layout, map) { layout == old layout }
-
-    layout.give_back(at, map)
-  }
+  while find_needless(layout, map) is some(at) { layout.give_back(at, map) }
 }
 
 fn find_needless(layout: Orchard, map: Orchard) -> Position? {
@@ -67,10 +60,6 @@ fn find_needless(layout: Orchard, map: Orchard) -> Position? {
   }
 
   for row in 0..map.grid.row_count {
-    invariant every at: Position {
-      if at.row < row { not is_needless(layout, map, at) }
-    }
-
     for column in 0..map.grid.column_count {
       invariant every at: Position {
         if is_before(at, row, column) { not is_needless(layout, map, at) }
@@ -123,10 +112,6 @@ fn find_other_donor(layout: Orchard, tree: Position, donor: Position) -> Positio
 
   window = layout.grid.window(tree)
   for row in window.first_row..window.end_row {
-    invariant every at: Position {
-      if at.row < row { at == donor or not serves(layout, at, tree) }
-    }
-
     for column in window.first_column..window.end_column {
       invariant every at: Position {
         if is_before(at, row, column) { at == donor or not serves(layout, at, tree) }

@@ -175,10 +175,7 @@ fn varieties_in_reach(orchard: Orchard, tree: Position) -> List<VarietyId> {
       other = Position { row, column }
       variety = orchard.spot(other).variety() else continue
       if other == tree or found.has(variety) { continue }
-      if orchard.grid.squared_distance(other, tree) is not none {
-        prove is_neighbor_of_variety(orchard, other, tree, variety)
-        found.push(variety)
-      }
+      if orchard.grid.squared_distance(other, tree) is not none { found.push(variety) }
     }
   }
 

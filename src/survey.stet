@@ -143,12 +143,10 @@ fn nearest_donor(orchard: Orchard, tree: Position, receiver: VarietyId) -> Posit
   window = orchard.grid.window(tree)
   var nearest: Position? = none, least = 0
   for row in window.first_row..window.end_row {
-    invariant is_nearest_up_to(orchard, nearest, tree, row, 0)
     invariant if nearest is some(at) { least == orchard.grid.exact_squared_distance(at, tree) }
 
     for column in window.first_column..window.end_column {
       invariant is_nearest_up_to(orchard, nearest, tree, row, column)
-      invariant if nearest is some(at) { least == orchard.grid.exact_squared_distance(at, tree) }
 
       donor = Position { row, column }
       giver = orchard.spot(donor).variety() else continue
