@@ -39,3 +39,12 @@ test "varieties that can't be told apart, and pairings with no variety, are refu
     fertilizes: ["gala"],
   }) fails Problem.unknown_receiver("Cox", "gala")
 }
+
+test "each problem is worded for the grower" {
+  expect "{Problem.repeated_name("Gala")}" == "two varieties are named Gala"
+  expect "{Problem.repeated_code("G")}" == "two varieties have the code G"
+  expect "{Problem.unknown_receiver("Cox", "gala")}"
+    == `Cox fertilizes "gala", which isn't a variety`
+  expect "{Problem.empty_map}" == "the map has no spots"
+  expect "{Problem.uneven_row(2, 1, 3)}" == "row 2 has 1 spot, but row 1 has 3"
+}

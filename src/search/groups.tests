@@ -22,6 +22,25 @@ test "a pair is given back, unless it serves a tree that its crops wouldn't" {
   expect pollinizers_left([". A B E", "F D C B"]) == 2
 }
 
+// Each pollinizer serves the tree on its left, as the crop two spots to its left did. So giving
+// back the last one takes all the others.
+fn chain_left(length: Size) -> Int {
+  site = Site.new(orchard_of("A>B C>D", ["A B C D ".repeat(length / 2 - 1) + "A B C"]))
+  var draft = Draft.new(site)
+  for index in 0..length {
+    draft.plant(site.spot_at(at(0, 2 * index)), if index % 2 == 0 { 2 } else { 0 })
+  }
+
+  drop_needless_groups(edit draft, [site.spot_at(at(0, 2 * length - 2))])
+  if draft.cost.pollinizers > 0 { expect draft.cost.unserved == 0 }
+  draft.cost.pollinizers
+}
+
+test "a group that's too long to find is left as it was" {
+  expect chain_left(max_tries) == 0
+  expect chain_left(max_tries + 2) == max_tries + 2
+}
+
 fn model_of(draft: Draft, map: Model) -> Model {
   var model = copy map
   for edit tree in model.trees {
