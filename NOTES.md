@@ -8,6 +8,9 @@
 - **Does a pollinizer need a donor?** For now it doesn't, since its spot is given up.
 - **Who decides which crop goes where?** For now the grower does, in the map. The planner only
   chooses which of those spots to give up, and to which variety.
+- **Is a layout full if its unserved trees were just made into pollinizers?** For now it isn't. In
+  `R G J`, where the Rome serves the Gala and has no room for a donor of its own, the Rome stays and
+  is reported, though `*R G J` would pass `check`.
 
 ## Rules that must always hold
 1. The donor that's named for a tree is another tree that's close enough, can fertilize it, and

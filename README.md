@@ -63,25 +63,42 @@ The library is everything in src/ but main.stet, and it does no input or output.
 | `report.describe`, `report.describe_plan` | Word what the command prints |
 
 The search, in src/search/, keeps the best of a greedy layout and some repeating patterns, and then
-reworks it a patch at a time.
+reworks it a patch at a time. It only proposes pollinizers: src/proposals.stet plants them, and gives
+back any that no tree needs.
 
 ## What's proved, and what's tested
 
-Proved, for every `Orchard` for which `check` or `plan` returns:
+Proved, for every call that returns:
+- `Orchard.new` refuses a description exactly when a name or a code is repeated, a pairing or the
+  map names no listed variety, or the map is empty or uneven. Otherwise the orchard has the grower's
+  own lengths, days and varieties, and each spot is what its word in the map says.
 - Each named donor is another tree within the farthest useful distance. Its variety is listed as
   fertilizing the tree's, in that direction, its pollen isn't sterile, and the two bloom together
-  for long enough.
-- Every cropping tree has a donor named or is listed as unserved, so a layout that's called full
+  for long enough. It's the nearest such tree, and the first in the map's order if some tie.
+- Every cropping tree is listed just once, as served or as unserved, so a layout that's called full
   leaves none out.
-- A tree is listed as unserved only if no tree in that layout serves it.
+- A tree is listed as unserved only if no tree in that layout serves it. Its `Reason` is true. One
+  that lists varieties names all that it should, each with what's really in the way.
+- A plan changes the orchard only by turning cropping spots into pollinizers.
+- Each new pollinizer is the only donor of some cropping tree, which the crop that it replaced
+  wouldn't have served.
 
-Checked on every call: a plan changes the orchard only by turning cropping spots into pollinizers.
+The proofs begin at a `Description`, and end at a `Survey` or a `Plan`. They hold whatever the search
+proposes, so they'd also hold of a search that planted nothing. They don't say that a call ends or
+never panics.
+
+Checked on every call: the search proposes only varieties that are listed.
 
 Only tested:
-- The named donor is the nearest, and the reason given for an unserved tree is true. Both are
-  compared with a slow model on random orchards.
-- Each new pollinizer is the only donor of some cropping tree.
 - The search does well. It matches an exhaustive search on tiny orchards, and reaches or comes
   close to the known minimum on plain blocks. It can still use more pollinizers than needed, or miss
   a full layout that exists.
-- Making an `Orchard` from a description or a file, saving one, the report and the exit codes.
+- No group of new pollinizers only stands in for each other's crops, as when two unserved trees
+  trade places. On small orchards, every group is tried. The search gives up after 64 steps from
+  each pollinizer, so it could miss a long or tangled group.
+- Which `Problem` a bad description gets.
+- Reading and writing the JSON, the report's words, the exit codes, and that `--out` doesn't
+  overwrite the input.
+
+The tests also compare surveys and plans with a slow model on random orchards, and test/needed.sh
+audits plans of up to 40,000 spots at the default effort.
