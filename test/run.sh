@@ -60,6 +60,9 @@ for name in bare.json hard.json soft.json; do
   cat bare.json | expect_input_kept - --out "$name"
 done
 
+# The pipe is named here, and not given as `-`.
+cat bare.json | expect_input_kept /dev/stdin --out bare.json
+
 # A copy of the input is another file.
 expect_exit 0 "$PROGRAM" plan - --out copy.json < bare.json
 cmp copy.json planned.json
