@@ -43,29 +43,51 @@ mv out planned.txt
 expect_exit 0 "$PROGRAM" check planned.json
 diff planned.txt out
 
-# The input is kept, by whatever name or route it arrives.
-cp bare.json copy.json
-ln bare.json hard.json
-ln -s bare.json soft.json
-expect_input_kept() {
-  expect_exit 2 "$PROGRAM" plan "$@"
-  expect_text err '--out would overwrite the input'
-  cmp bare.json copy.json
+# Runs the command after the first argument, which says how it's to be given bare.json as its FILE.
+with_input() {
+  route=$1
+  shift
+  case $route in
+    name) "$@" bare.json ;;
+    link) "$@" soft.json ;;
+    file-dash) "$@" - < bare.json ;;
+    writable-dash) "$@" - <> bare.json ;;
+    file-stdin) "$@" /dev/stdin < bare.json ;;
+    file-descriptor) "$@" /dev/fd/3 3< bare.json ;;
+    pipe-dash) cat bare.json | "$@" - ;;
+    pipe-stdin) cat bare.json | "$@" /dev/stdin ;;
+    pipe-descriptor) cat bare.json | "$@" /dev/fd/3 3<&0 < /dev/null ;;
+    pipe-name) timeout 60 cp bare.json fifo & "$@" fifo ;;
+  esac
 }
 
-for name in bare.json hard.json soft.json; do
-  expect_input_kept bare.json --out "$name"
-  expect_input_kept - --out "$name" < bare.json
-  expect_input_kept - --out "$name" <> bare.json
-  cat bare.json | expect_input_kept - --out "$name"
+cp bare.json original.json
+ln bare.json hard.json
+ln -s bare.json soft.json
+mkfifo fifo
+file_routes='name link file-dash file-stdin file-descriptor'
+# The runtime reads a standard input that's also open for writing as it does a pipe.
+pipe_routes='writable-dash pipe-dash pipe-stdin pipe-descriptor pipe-name'
+
+# The input is kept, by whatever name or route it arrives, and another file is still overwritten.
+for route in $file_routes $pipe_routes; do
+  for name in bare.json hard.json soft.json; do
+    expect_exit 2 with_input "$route" "$PROGRAM" plan --out "$name"
+    expect_text err '--out would overwrite the input'
+    cmp bare.json original.json
+  done
+
+  tr G C < bare.json > other.json
+  expect_exit 0 with_input "$route" "$PROGRAM" plan --out other.json
+  cmp other.json planned.json
 done
 
-# The pipe is named here, and not given as `-`.
-cat bare.json | expect_input_kept /dev/stdin --out bare.json
-
-# A copy of the input is another file.
-expect_exit 0 "$PROGRAM" plan - --out copy.json < bare.json
-cmp copy.json planned.json
+# A copy of the input is another file, unless a pipe hides which of them was read.
+for route in $file_routes; do
+  cp bare.json copy.json
+  expect_exit 0 with_input "$route" "$PROGRAM" plan --out copy.json
+  cmp copy.json planned.json
+done
 
 expect_exit 2 "$PROGRAM" check missing
 expect_text err 'no such file or folder'
