@@ -35,8 +35,9 @@
 - The planner doesn't give up a spot just to be rid of a tree that it can't serve. It reports the tree.
   Nor does it give up several, for pollinizers that only stand in for each other's crops.
 - A plan that isn't full is still printed and saved.
-- `--out` refuses to overwrite the input, even when that's standard input. A pipe doesn't say which
-  file it came from, so there `--out` refuses any file that has exactly the bytes that were piped.
+- `--out` refuses to overwrite the input, even when that's standard input. A pipe, named or not,
+  doesn't say which file it came from, so there `--out` refuses any file that has exactly the bytes
+  that were piped.
 - A file is refused for an unknown field, code or variety name, a repeated name or code, rows of
   different lengths, or an empty map. Names and codes are case-sensitive.
 - Reports count rows and spots from 1, and round distances up to a thousandth. The library counts from 0.

@@ -40,9 +40,12 @@ fn stat_stdin() -> io.Stat? {
 
 // Whether `out` is the file that `source` came from.
 fn is_input(out: Path, file: cli.FileOrDash, stdin_file: io.Stat?, source: [u8]) -> Bool {
-  if file.path() is some(input) { return io.is_same_file(out, input) }
   existing = io.stat(out) else return false
-  if stdin_file is some(input) { return existing.is_same_file(input) }
+  origin = if file.path() is some(path) { io.stat(path) } else { stdin_file }
+  if origin is some(input) {
+    if existing.is_same_file(input) { return true }
+    if input.kind == :file { return false }
+  }
 
   // A pipe doesn't say where its bytes came from, so a file that has just those bytes counts.
   existing.kind == :file and existing.size == source.size and io.read(out) == source
