@@ -26,6 +26,16 @@ test "trees that nothing can pollinate are reported, and not replaced" {
   expect result.survey.unserved.size == 4
 }
 
+test "a pollinizer takes the spot of a tree that can't crop, and spares one that can" {
+  orchard = apple_orchard(["G G G", "G R G", "G G G"], 3)
+  expect plan(orchard).layout == apple_orchard(["G G G", "G *C G", "G G G"], 3)
+}
+
+test "it takes two such spots, if that serves one more tree" {
+  orchard = apple_orchard(["R G G G R"], 2)
+  expect plan(orchard).layout == apple_orchard(["*C G G G *C"], 2)
+}
+
 // Crab would suit the Rome, but the only spot in its reach is that of the Jonagold's donor.
 test "a tree that already does a pollinizer's work is reported, and not replaced" {
   crab_pairings = each("C>R", "C>R C>G")
