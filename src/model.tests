@@ -114,14 +114,18 @@ pub fn Model.has_needless_group(self, map: Model) -> Bool {
   groups[1..].any(group => @count_dependents(map, group) == 0)
 }
 
-// Tries every layout that has no needless pollinizers, and returns the fewest unserved trees
-// that some variety suits, and then the fewest new pollinizers.
-pub fn Model.best_possible(self) -> (Int, Int) { @best_from(self, 0) }
+// Lower is better: the fewest unserved trees that some variety suits, then the most served trees,
+// and then the fewest new pollinizers.
+pub fn Model.rank(self, map: Model) -> (Int, Int, Int) {
+  (@count_unserved_with_hope(), -@survey().served.size, @changes_from(map).size)
+}
 
-fn Model.best_from(self, map: Model, from: Size) -> (Int, Int) {
+// Tries every layout that has no needless pollinizers, and returns the best rank.
+pub fn Model.best_possible(self) -> (Int, Int, Int) { @best_from(self, 0) }
+
+fn Model.best_from(self, map: Model, from: Size) -> (Int, Int, Int) {
   if from == @trees.size {
-    if @has_needless_group(map) { return (Int.max_value(), 0) }
-    return (@count_unserved_with_hope(), @changes_from(map).size)
+    return if @has_needless_group(map) { (Int.max_value(), 0, 0) } else { @rank(map) }
   }
 
   var best = @best_from(map, from + 1)

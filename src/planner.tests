@@ -1,6 +1,7 @@
 import random
-import ./grid { Distance }
+import ./grid { Distance, Length }
 import ./model { Model }
+import ./orchard { Description }
 import ./samples { apple_orchard, at, orchard_of, random_description }
 import ./survey { Unserved }
 
@@ -101,12 +102,24 @@ test "of two trees that need the same spot, one is reported" {
   expect result.survey.unserved[0].reason is :no_donor_in_reach(_)
 }
 
-test "a tiny orchard gets the best layout that there is" {
-  description = random_description(u32(each(0..200)), 2, 3)
+fn expect_best_layout(description: Description) {
   before = Model.new(description)
   after = Model.new(plan(Orchard.new(description)).layout.describe())
-  given_up = after.trees.count(tree => not before.trees.has(tree))
-  expect (after.count_unserved_with_hope(), given_up) == before.best_possible()
+  expect after.rank(before) == before.best_possible()
+}
+
+test "a tiny orchard gets the best layout that there is" {
+  expect_best_layout(random_description(u32(each(0..200)), 2, 3))
+}
+
+// Nothing pollinates an R.
+test "so does a row with any mix of trees that can and can't crop" {
+  var row = ""
+  for _ in 0..5 { row.add(each(" G", " R")) }
+  expect_best_layout(Description {
+    ..orchard_of("R>C C>G", [row]).describe(),
+    max_distance: Length(each(1..=3)),
+  })
 }
 
 fn pollinizers_for_block(rows: Size, columns: Size, max_distance: Distance, effort: Effort) -> Int {
