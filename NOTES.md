@@ -11,6 +11,9 @@
 - **Is a layout full if its unserved trees were just made into pollinizers?** For now it isn't. In
   `R G J`, where the Rome serves the Gala and has no room for a donor of its own, the Rome stays and
   is reported, though `*R G J` would pass `check`.
+- **Is a served tree worth more than several that nothing can pollinate?** For now it is. With a
+  reach of two spots, `R G G G R` becomes `*C G G G *C`, which is full. The alternative is
+  `R G *C G R`, which has one pollinizer fewer, serves one Gala fewer, and reports both Romes.
 
 ## Rules that must always hold
 1. The donor that's named for a tree is another tree that's close enough, can fertilize it, and
@@ -30,8 +33,9 @@
 - Of two donors that are equally near, the first in the map's order is named.
 - Any listed variety that suits a tree may be planted as a pollinizer, even one that crops elsewhere.
 - Pollinizers that are already in the map stay where they are, needed or not.
-- The planner serves as many trees as it can, and only then saves spots. Any cropping spot may be
-  given up, even a variety's last.
+- Of the trees that some variety suits, the planner first leaves as few unserved as it can, then
+  gives up as few as it can. Only then does it save the spots of trees that no variety suits. Any
+  cropping spot may be given up, even a variety's last.
 - The planner doesn't give up a spot just to be rid of a tree that it can't serve. It reports the tree.
   Nor does it give up several, for pollinizers that only stand in for each other's crops.
 - A plan that isn't full is still printed and saved.

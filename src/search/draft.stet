@@ -3,8 +3,9 @@
 import ../orchard { VarietyId }
 import ./site { Site, SpotId }
 
-// Lower is better, and one unserved tree outweighs any number of pollinizers.
-pub data Cost { unserved: Int, pollinizers: Int }
+// Lower is better, and each count outweighs those after it. The first two leave out the trees that
+// no variety suits, which have no crop to lose.
+pub data Cost { unserved: Int, crops_given_up: Int, pollinizers: Int }
 
 Cost is Ordered
 
@@ -31,7 +32,7 @@ pub fn Draft.new(site: Site) -> Draft {
   size = site.original.size
   var draft = Draft {
     site,
-    cost: Cost { unserved: 0, pollinizers: 0 },
+    cost: Cost { unserved: 0, crops_given_up: 0, pollinizers: 0 },
     pollinizer: List.filled(size, none),
     donor_count: List.filled(size, 0),
     donor_sum: List.filled(size, 0),
@@ -56,7 +57,7 @@ pub fn Draft.new(site: Site) -> Draft {
 }
 
 fn Draft.needs_donor(self, spot: SpotId) -> Bool {
-  @site.receiver[spot] != @site.no_variety and @pollinizer[spot] is none
+  @site.can_crop(spot) and @pollinizer[spot] is none
 }
 
 pub fn Draft.is_unserved(self, spot: SpotId) -> Bool {
@@ -103,7 +104,9 @@ pub fn Draft.plant(edit self, spot: SpotId, pollinizer: VarietyId?) {
 
   suited_before = site.suited_by(@variety_on(spot))
   @remove_from_totals(spot)
-  @cost.pollinizers += Int(pollinizer is not none) - Int(@pollinizer[spot] is not none)
+  added = Int(pollinizer is not none) - Int(@pollinizer[spot] is not none)
+  @cost.pollinizers += added
+  if site.can_crop(spot) { @cost.crops_given_up += added }
   @pollinizer[spot] = pollinizer
   @add_to_totals(spot)
 

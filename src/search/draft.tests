@@ -8,14 +8,14 @@ const crab = 2
 test "a pollinizer that no tree depends on is dropped" {
   site = Site.new(apple_orchard(["G G G"]))
   var draft = Draft.new(site)
-  expect draft.cost == Cost { unserved: 3, pollinizers: 0 }
+  expect draft.cost == Cost { unserved: 3, crops_given_up: 0, pollinizers: 0 }
 
   draft.plant(site.spot_at(at(0, 0)), crab)
   draft.plant(site.spot_at(at(0, 1)), crab)
-  expect draft.cost == Cost { unserved: 0, pollinizers: 2 }
+  expect draft.cost == Cost { unserved: 0, crops_given_up: 2, pollinizers: 2 }
 
   draft.drop_needless()
-  expect draft.cost == Cost { unserved: 0, pollinizers: 1 }
+  expect draft.cost == Cost { unserved: 0, crops_given_up: 1, pollinizers: 1 }
   expect draft.pollinizer[site.spot_at(at(0, 1))] == crab
 }
 
@@ -60,6 +60,8 @@ test "after any changes, the counts match the model's" (seed: u32) {
 
     model.trees[index].is_cropping = variety == site.no_variety
     expect draft.cost.unserved == model.count_unserved_with_hope()
+    expect draft.cost.unserved + draft.cost.crops_given_up + model.survey().served.size
+      == map.count_unserved_with_hope() + map.survey().served.size
     for other, tree in model.trees {
       expect draft.dependents[site.spot_at(tree.at)] == model.count_dependents(map, [other])
     }

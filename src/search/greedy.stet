@@ -37,13 +37,18 @@ fn best_move(draft: Draft, tree: SpotId, edit rng: Rng) -> Move? {
     for pollinizer in site.donors[site.receiver[tree]] {
       gain = draft.gain(spot, pollinizer)
 
-      // A tie goes to a spot that's already given up, and then to the variety that's listed first.
-      score = 2 * gain + Int(draft.pollinizer[spot] is not none)
+      // A tie goes to the spot that costs least, and then to the variety that's listed first.
+      score = 3 * gain + cheapness(draft, spot)
       if gain > 0 and score > best_score { (best, best_score) = (Move { spot, pollinizer }, score) }
     }
   }
 
   best
+}
+
+// A spot that's already given up costs nothing, and one whose tree can't crop costs no crop.
+fn cheapness(draft: Draft, spot: SpotId) -> Int {
+  if draft.pollinizer[spot] is not none { 2 } else if draft.site.can_crop(spot) { 0 } else { 1 }
 }
 
 // Estimates how many spots are visited to choose and plant one pollinizer.

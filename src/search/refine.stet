@@ -39,7 +39,7 @@ fn rework(edit draft: Draft, tree: SpotId, edit rng: Rng) {
   }
 
   // The greedy step never makes a move that only pays off later, so one is made at random.
-  if site.receiver[tree] != site.no_variety and rng.chance(0.5) {
+  if site.can_crop(tree) and rng.chance(0.5) {
     draft.plant(neighbor, rng.choice(site.donors[site.receiver[tree]]))
   }
 

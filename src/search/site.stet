@@ -90,6 +90,9 @@ pub fn Site.position_of(self, spot: SpotId) -> Position {
   Position { row: (spot - @first_spot) / @width, column: (spot - @first_spot) % @width }
 }
 
+// Whether the grower has a cropping tree on the spot that some variety suits.
+pub fn Site.can_crop(self, spot: SpotId) -> Bool { @receiver[spot] != @no_variety }
+
 // Returns the other spots in reach that the grower gave a cropping tree.
 pub fn Site.crop_spots_near(self, center: SpotId) -> List<SpotId> {
   @offsets.map(offset => center + offset).filter(spot => @is_crop[spot])
