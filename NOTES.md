@@ -14,6 +14,12 @@
 - **Is a served tree worth more than several that nothing can pollinate?** For now it is. With a
   reach of two spots, `R G G G R` becomes `*C G G G *C`, which is full. The alternative is
   `R G *C G R`, which has one pollinizer fewer, serves one Gala fewer, and reports both Romes.
+- **May a plan take a served tree's only donor away?** For now it may, if fewer trees are unserved
+  in all. That tree is then reported like any other, with no word that it was served before.
+- **Should `--out` refuse every existing file, when the input is piped?** For now it doesn't. So
+  `sed … a.json | pollinizer plan - --out a.json` replaces a.json, whose bytes differ from the pipe's.
+- **Should other projects be able to `stet add` the library?** For now they can't, since this is a
+  program and not a package. A caller has to be in this project, or have a copy of src/.
 
 ## Rules that must always hold
 1. The donor that's named for a tree is another tree that's close enough, can fertilize it, and

@@ -31,9 +31,10 @@ print each tree's donor, a map, and any unserved trees. A file of `-` is standar
 The exit code is 0 if every cropping tree has a donor, 1 if some don't, 2 for bad input, and 3 if
 output was lost.
 
-A plan takes a few seconds for up to a million spots, and longer if thousands of them are in one
-tree's reach. `--effort 1000` searches ten times as long as the default of 100, and `--effort 0`
-takes the first layout that's found. The same input and effort always give the same plan.
+A plan takes a few seconds for up to a million spots. A plan or a check takes longer if thousands of
+them are in one tree's reach: checking 100,000 that all reach each other takes most of a minute.
+`--effort 1000` searches ten times as long as the default of 100, and `--effort 0` takes the first
+layout that's found. The same input and effort always give the same plan.
 
 ## An orchard's file
 
@@ -84,15 +85,16 @@ Proved, for every call that returns:
   wouldn't have served.
 
 The proofs begin at a `Description`, and end at a `Survey` or a `Plan`. They hold whatever the search
-proposes, so they'd also hold of a search that planted nothing. They don't say that a call ends or
-never panics.
+proposes, so they'd also hold of a search that planted nothing, or that left more trees unserved
+than there were before. They don't say that a call ends or never panics.
 
 Checked on every call: the search proposes only varieties that are listed.
 
 Only tested:
-- The search does well. It matches an exhaustive search on tiny orchards, and reaches or comes
-  close to the known minimum on plain blocks. It can still use more pollinizers than needed, or miss
-  a full layout that exists.
+- The search does well. It matches an exhaustive search on some 300 orchards of up to six spots, and
+  reaches or comes close to the known minimum on plain blocks. It can still give up more crops or
+  spots than needed, or miss a full layout that exists.
+- A plan leaves no more trees unserved than there were before, though they may be other trees.
 - No group of new pollinizers only stands in for each other's crops, as when two unserved trees
   trade places. On small orchards, every group is tried. The search gives up after 64 steps from
   each pollinizer, so it could miss a long or tangled group.
