@@ -1,25 +1,9 @@
 # Notes
 
 ## Open questions about the spec
-- **May a variety fertilize itself?** The spec speaks of "a different variety", but leaves
-  compatibility to the table. For now the table decides: a variety that lists itself is served by
-  another tree of that variety. A tree is never its own donor.
-- **Does a cropping tree count as a donor?** For now it does, on the same terms as a pollinizer.
-- **Does a pollinizer need a donor?** For now it doesn't, since its spot is given up.
-- **Who decides which crop goes where?** For now the grower does, in the map. The planner only
-  chooses which of those spots to give up, and to which variety.
-- **Is a layout full if its unserved trees were just made into pollinizers?** For now it isn't. In
-  `R G J`, where the Rome serves the Gala and has no room for a donor of its own, the Rome stays and
-  is reported, though `*R G J` would pass `check`.
-- **Is a served tree worth more than several that nothing can pollinate?** For now it is. With a
-  reach of two spots, `R G G G R` becomes `*C G G G *C`, which is full. The alternative is
-  `R G *C G R`, which has one pollinizer fewer, serves one Gala fewer, and reports both Romes.
-- **May a plan take a served tree's only donor away?** For now it may, if fewer trees are unserved
-  in all. That tree is then reported like any other, with no word that it was served before.
-- **Should `--out` refuse every existing file, when the input is piped?** For now it doesn't. So
-  `sed … a.json | pollinizer plan - --out a.json` replaces a.json, whose bytes differ from the pipe's.
-- **Should other projects be able to `stet add` the library?** For now they can't, since this is a
-  program and not a package. A caller has to be in this project, or have a copy of src/.
+- **Does a more wanted variety "do as well", if it would leave another pollinizer with no work?**
+  For now it doesn't, where that pollinizer's crop would then be unserved. Rule 6 would give the
+  spot back, and so the preference would have left one more tree unserved.
 
 ## Rules that must always hold
 1. The donor that's named for a tree is another tree that's close enough, can fertilize it, and
@@ -31,23 +15,54 @@
    unusable spot.
 6. No spot is given up for nothing: each new pollinizer is the only donor of some cropping tree,
    which the crop that it replaced wouldn't have served.
+7. A plan never plants more of a variety than my stock has, and none that I left out.
+8. The order, the planting list and the saved stock agree exactly with what changed in my map.
 
 ## Other rules
+- The table decides whether a variety fertilizes itself: one that lists itself is served by another
+  tree of that variety. A tree is never its own donor.
+- A cropping tree counts as a donor, on the same terms as a pollinizer.
+- A pollinizer needs no donor, since its spot is given up.
+- The grower decides which crop goes where, in the map. The planner only chooses which of those
+  spots to give up, and to which variety.
 - A donor at exactly the farthest useful distance is close enough. Unusable spots don't block pollen.
 - A bloom includes its first and last days. Dates have years, so blooms in different years share none.
 - The fewest days of shared bloom is at least 1.
 - Of two donors that are equally near, the first in the map's order is named.
-- Any listed variety that suits a tree may be planted as a pollinizer, even one that crops elsewhere.
+- Any variety in stock that suits a tree may be planted as a pollinizer, even one that crops
+  elsewhere. One that suits no tree may be in stock, and is never planted.
+- Each new pollinizer takes one tree from stock. Trees that are already in the map take none, and are
+  donors whether they're in stock or not. What suits a tree doesn't depend on stock.
 - Pollinizers that are already in the map stay where they are, needed or not.
 - Of the trees that some variety suits, the planner first leaves as few unserved as it can, then
   gives up as few as it can. Only then does it save the spots of trees that no variety suits. Any
   cropping spot may be given up, even a variety's last.
+- So short stock goes where it leaves the fewest trees unserved, and a scarce variety goes where no
+  other will do.
+- The grower's preference comes last, and never costs a spot or a served tree. But no variety is
+  planted where a more wanted one, with trees left, would do as well on that spot. To do as well is
+  to leave no more trees unserved, though they may be other trees.
+- One served tree is worth more than several that nothing can pollinate. With a reach of two spots,
+  `R G G G R` becomes `*C G G G *C`, which is full, and not `R G *C G R`.
+- A plan may take a served tree's only donor away, if fewer trees are unserved in all. That tree is
+  then reported like any other, with no word that it was served before.
 - The planner doesn't give up a spot just to be rid of a tree that it can't serve. It reports the tree.
-  Nor does it give up several, for pollinizers that only stand in for each other's crops.
+  Nor does it give up several, for pollinizers that only stand in for each other's crops. In
+  `R G J`, where the Rome serves the Gala and has no room for a donor of its own, the Rome stays and
+  is reported, though `*R G J` would pass `check`.
+- A tree with no donor in reach is told "None that suits it is left in stock" if that's so. `plan`
+  goes by what's left after planting, and `check` by the file's stock. A plan's closing line, "Where
+  a donor is missing…", is printed only if some such tree does have a suitable variety left.
 - A plan that isn't full is still printed and saved.
+- A saved stock keeps its entries in their order, even at 0. An unlimited entry stays unlimited, `[]`
+  stays `[]`, and a file without `stock` gets none.
 - `--out` refuses to overwrite the input, even when that's standard input. A pipe, named or not,
   doesn't say which file it came from, so there `--out` refuses any file that has exactly the bytes
-  that were piped.
+  that were piped, and no other. So `sed … a.json | pollinizer plan - --out a.json` replaces a.json.
 - A file is refused for an unknown field, code or variety name, a repeated name or code, rows of
   different lengths, or an empty map. Names and codes are case-sensitive.
+- It's also refused for a bad count, or an unknown or repeated variety in its stock. A `null` for
+  `stock` or for `count` is refused, and isn't taken for unlimited.
 - Reports count rows and spots from 1, and round distances up to a thousandth. The library counts from 0.
+- Other projects can't `stet add` the library, since this is a program and not a package. A caller
+  has to be in this project, or have a copy of src/.
