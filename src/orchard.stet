@@ -1,6 +1,7 @@
-// An orchard: its grid, its varieties and what stands on each spot.
+// An orchard: its grid, its varieties, its stock and what stands on each spot.
 import json { Json }
 import ./grid { Distance, Grid, Position }
+import ./stock { Stock, Supply }
 import ./varieties { Days, Variety, can_pollinate, find_mismatch }
 
 // An orchard as a grower gives it, before it's been checked.
@@ -10,18 +11,24 @@ pub data Description {
   max_distance: Distance,
   min_shared_days: Days,
   varieties: List<Variety>,
+  stock: Stock = none,
   // A line for each row, with a word for each spot: a variety's code for a cropping tree, `*` and a
   // code for a pollinizer, or `.` for an unusable spot.
   map: List<Text>,
 }
 
-Description is Json { is_saved = true }
+Description is Json {
+  is_saved = true
+  null_is_none = false
+}
 
 // What's wrong with a Description. Rows and spots count from 1 here, as the grower counts them.
 pub type Problem =
   | repeated_name(name: Text)
   | repeated_code(code: Text)
   | unknown_receiver(donor: Text, receiver: Text)
+  | unknown_stock(name: Text)
+  | repeated_stock(name: Text)
   | empty_map
   | uneven_row(row: Int, spot_count: Int, expected: Int)
   | unknown_code(row: Int, spot: Int, code: Text)
@@ -33,6 +40,8 @@ Problem is Shown {
       :repeated_code(code) => "two varieties have the code {code}"
       :unknown_receiver(donor, receiver) =>
         "{donor} fertilizes \"{receiver}\", which isn't a variety"
+      :unknown_stock(name) => "the stock has \"{name}\", which isn't a variety"
+      :repeated_stock(name) => "the stock has {name} more than once"
       :empty_map => "the map has no spots"
       :uneven_row(row, spot_count, expected) =>
         "row {row} has {spot_count.with_noun("spot", "spots")}, but row 1 has {expected}"
@@ -64,6 +73,7 @@ pub type Orchard {
   pub readonly grid: Grid,
   pub readonly min_shared_days: Days,
   pub readonly varieties: List<Variety>,
+  pub readonly stock: Stock,
   pub readonly rows: List<List<Spot>>,
   suitable_donors: List<List<Bool>>,  // by receiver, and then by donor
 }
@@ -73,6 +83,7 @@ pub type Orchard {
     every spot in row { is_known(spot, @varieties.size) }
   }
   claim are_distinct(@varieties)
+  claim if @stock is some(supplies) { is_valid_stock(supplies, @varieties) }
   claim is_donor_table(@suitable_donors, @varieties, @min_shared_days)
 
 spec fn is_known(spot: Spot, variety_count: Int) -> Bool {
@@ -88,13 +99,15 @@ spec fn is_donor_table(table: [List<Bool>], varieties: [Variety], min_shared_day
   }
 }
 
-// The orchard has the grower's own lengths and varieties, and each spot is what the map says.
+// The orchard has the grower's own lengths, varieties and stock, and each spot is what the map
+// says.
 pub spec fn Orchard.is_described_by(self, description: Description) -> Bool {
   @grid.row_spacing == description.row_spacing
     and @grid.tree_spacing == description.tree_spacing
     and @grid.max_distance == description.max_distance
     and @min_shared_days == description.min_shared_days
     and @varieties == description.varieties
+    and @stock == description.stock
     and spells_rows(description.map, @rows, description.varieties)
 }
 
@@ -133,6 +146,14 @@ spec fn are_pairings_known(varieties: [Variety]) -> Bool {
   }
 }
 
+// Each entry names a listed variety, and no two name the same one.
+spec fn is_valid_stock(supplies: [Supply], varieties: [Variety]) -> Bool {
+  every later in 0..supplies.size {
+    varieties.any(variety => variety.name == supplies[later].variety)
+      and every earlier in 0..later { supplies[earlier].variety != supplies[later].variety }
+  }
+}
+
 spec fn is_known_word(word: [u8], varieties: [Variety]) -> Bool {
   word == "." or varieties.any(variety => word == variety.code or word == "*" + variety.code)
 }
@@ -145,6 +166,7 @@ spec fn is_readable(line: Str, varieties: [Variety]) -> Bool {
 pub spec fn Description.is_valid(self) -> Bool {
   are_distinct(@varieties)
     and are_pairings_known(@varieties)
+    and (if @stock is some(supplies) { is_valid_stock(supplies, @varieties) } else { true })
     and not @map.is_empty()
     and @map[0].word_list().size > 0
     and every line in @map {
@@ -157,6 +179,7 @@ pub fn Orchard.new(description: Description) -> Orchard {
   claim if succeeds { result.is_described_by(description) }
 
   check_varieties(description.varieties)
+  if description.stock is some(supplies) { check_stock(supplies, description.varieties) }
   rows = read_map(description.map, description.varieties)
   column_count = rows.first()?.size else 0
   if rows.find_where(row => row.size != column_count) is some(index) {
@@ -177,6 +200,7 @@ pub fn Orchard.new(description: Description) -> Orchard {
     grid,
     min_shared_days: description.min_shared_days,
     varieties: description.varieties,
+    stock: description.stock,
     rows,
     suitable_donors: make_donor_table(description.varieties, description.min_shared_days),
   }
@@ -214,6 +238,16 @@ fn check_varieties(varieties: [Variety]) {
     for receiver in donor.fertilizes {
       if not names.has(receiver) { fail Problem.unknown_receiver(donor.name, receiver) }
     }
+  }
+}
+
+fn check_stock(supplies: [Supply], varieties: [Variety]) {
+  claim succeeds == is_valid_stock(supplies, varieties)
+
+  for index, supply in supplies {
+    name = supply.variety
+    if not varieties.any(variety => variety.name == name) { fail Problem.unknown_stock(name) }
+    if supplies[..index].any(each => each.variety == name) { fail Problem.repeated_stock(name) }
   }
 }
 
@@ -341,6 +375,7 @@ pub fn Orchard.describe(self) -> Description {
     max_distance: @grid.max_distance,
     min_shared_days: @min_shared_days,
     varieties: @varieties,
+    stock: @stock,
     map: @map(),
   }
 }

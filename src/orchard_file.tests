@@ -1,5 +1,6 @@
 import ./orchard { Problem }
-import ./samples { describe_apples, random_description }
+import ./samples { describe_apples, random_description, random_stocked_description }
+import ./stock { Supply }
 import ./varieties { Code, Name, Variety }
 
 const example: [u8] = embed "../examples/apples.json"
@@ -37,9 +38,36 @@ test "a mistake in a file is refused, with where and why" {
   expect decode_with("J . .\"", "J .\"") fails Problem.uneven_row(6, 9, 10)
 }
 
+fn decode_stock(stock: Str) -> Orchard { decode_with(`"map"`, `"stock": ` + stock + `, "map"`) }
+
+fn stock_refusal(stock: Str) -> Text { refusal(`"map"`, `"stock": ` + stock + `, "map"`) }
+
+fn count_refusal(count: Str) -> Text {
+  stock_refusal(`[{"variety": "Gala", "count": ` + count + "}]")
+}
+
+test "a stock is read in its order, and an empty one isn't a missing one" {
+  expect decode_stock(`[{"variety": "Snowdrift", "count": 40}, {"variety": "Gala"}]`).stock
+    == [Supply { variety: "Snowdrift", count: 40 }, Supply { variety: "Gala" }]
+  expect decode_stock("[]").stock == List<Supply>()
+  expect decode(example).stock is none
+  expect not encode(decode(example)).contains("stock")
+}
+
+test "a bad count is refused, and isn't taken for unlimited" {
+  expect count_refusal("0") == "accepted"
+  expect count_refusal("-1") == `"stock[0].count": must be 0 or more`
+  expect count_refusal(each("1.5", `"3"`, "true", "null", "9223372036854775808"))
+    .starts_with(`"stock[0].count": `)
+  expect stock_refusal(`[{"variety": "Gala", "cuont": 1}]`).starts_with(`"stock[0]": `)
+  expect stock_refusal("null").starts_with(`"stock": `)
+}
+
 test "what's written reads back" (seed: u32) {
-  orchard = Orchard.new(random_description(seed, 4, 4))
-  expect decode(encode(orchard)) == orchard
+  for description in [random_description(seed, 4, 4), random_stocked_description(seed, 4, 4)] {
+    orchard = Orchard.new(description)
+    expect decode(encode(orchard)) == orchard
+  }
 }
 
 fn expect_to_read_back(name: Name, code: Code) {

@@ -3,6 +3,7 @@ import random
 import time
 import ./grid { Distance, Length, Position }
 import ./orchard { Description, Orchard }
+import ./stock { Supply }
 import ./varieties { Bloom, Code, Name, Variety }
 
 pub fn at(row: Size, column: Size) -> Position { Position { row, column } }
@@ -62,6 +63,20 @@ pub fn orchard_of(pairings: Str, take map: List<Text>) -> Orchard {
   Orchard.new(Description { ..describe_apples(map), varieties })
 }
 
+// Gives the orchard a stock such as "Crab:2 Rome", in which Rome is unlimited.
+pub fn with_stock(orchard: Orchard, entries: Str) -> Orchard {
+  stock = entries.words().map(entry => {
+    (name, digits) = entry.cut(':')
+    if digits is some(count) {
+      Supply { variety: name, count: count.to_int() else panic("that's a number") }
+    } else {
+      Supply { variety: name }
+    }
+  })
+
+  Orchard.new(Description { ..orchard.describe(), stock })
+}
+
 // Draws an orchard of up to four varieties, with any pairings, blooms, spacing and map.
 pub fn random_description(seed: u32, max_rows: Int, max_columns: Int) -> Description {
   var rng = random.new(seed)
@@ -114,4 +129,18 @@ pub fn random_description(seed: u32, max_rows: Int, max_columns: Int) -> Descrip
     varieties,
     map,
   }
+}
+
+// The same orchard, with some of its varieties in stock, in any order and mostly in short supply.
+pub fn random_stocked_description(seed: u32, max_rows: Int, max_columns: Int) -> Description {
+  description = random_description(seed, max_rows, max_columns)
+  var rng = random.new(~seed), stock = List<Supply>()
+  for entry in description.varieties {
+    if rng.chance(0.15) { continue }
+    count = rng.between(0, max(max_rows * max_columns / 10, 2))
+    stock.push(Supply { variety: entry.name, count: if rng.chance(0.25) { none } else { count } })
+  }
+
+  rng.shuffle(edit stock)
+  Description { ..description, stock }
 }

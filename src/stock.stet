@@ -1,0 +1,14 @@
+// What the nursery can supply.
+import json { Json }
+
+pub type Count = Int where it >= 0, "must be 0 or more"
+
+// Without a count, the variety is unlimited.
+pub data Supply { variety: Text, count: Count? = none }
+
+// A null is refused, since a count that went missing would otherwise be unlimited.
+Supply is Json { null_is_none = false }
+
+// The most wanted comes first, and a variety that's left out can't be planted. With none, every
+// variety is unlimited.
+pub type Stock = List<Supply>?
