@@ -1,7 +1,7 @@
 // An orchard: its grid, its varieties, its stock and what stands on each spot.
 import json { Json }
 import ./grid { Distance, Grid, Position }
-import ./stock { Stock, Supply }
+import ./stock { Count, Stock, Supply, change_count, trees_left }
 import ./varieties { Days, Variety, can_pollinate, find_mismatch }
 
 // An orchard as a grower gives it, before it's been checked.
@@ -292,7 +292,20 @@ fn read_spot(word: Str, varieties: [Variety]) -> Spot? {
 
 pub fn Orchard.spot(self, at: Position) -> Spot { @rows[at.row][at.column] }
 
-// Nothing differs from `earlier`, except that some of its cropping spots have pollinizers.
+// Says how many more of the variety can be planted, or none if it's unlimited.
+pub fn Orchard.trees_left(self, variety: VarietyId) -> Count? {
+  require variety < @varieties.size
+
+  trees_left(@stock, @varieties[variety].name)
+}
+
+pub fn Orchard.has_in_stock(self, variety: VarietyId) -> Bool {
+  require variety < @varieties.size
+
+  @trees_left(variety) != 0
+}
+
+// Only the stock differs from `earlier`, and that some of its cropping spots have pollinizers.
 pub spec fn Orchard.only_gives_up_crops_of(self, earlier: Orchard) -> Bool {
   @grid == earlier.grid
     and @min_shared_days == earlier.min_shared_days
@@ -308,18 +321,24 @@ spec fn is_kept_or_given_up(before: Spot, after: Spot) -> Bool {
   after == before or (before is :crop(_) and after is :pollinizer(_))
 }
 
-// Puts a pollinizer in place of a cropping tree.
+// Takes a pollinizer from stock, and puts it in place of a cropping tree.
 pub fn Orchard.give_up(edit self, at: Position, pollinizer: VarietyId) {
   require pollinizer < @varieties.size
   proved require @grid.has(at) and @rows[at.row][at.column] is :crop(_)
+  require @has_in_stock(pollinizer)
 
   @rows[at.row][at.column] = :pollinizer(pollinizer)
+  change_count(edit @stock, @varieties[pollinizer].name, -1)
 }
 
-// Puts back what `earlier` has on the spot.
+// Puts back what `earlier` has on the spot, and returns any new pollinizer there to stock.
 pub fn Orchard.give_back(edit self, at: Position, earlier: Orchard) {
   proved require @grid.has(at) and @only_gives_up_crops_of(earlier)
   claim @only_gives_up_crops_of(earlier)
+
+  if @spot(at) is :pollinizer(variety) and earlier.spot(at) is :crop(_) {
+    change_count(edit @stock, @varieties[variety].name, 1)
+  }
 
   @rows[at.row][at.column] = earlier.spot(at)
 }

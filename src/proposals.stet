@@ -23,7 +23,8 @@ pub spec fn needs_every_change(layout: Orchard, map: Orchard) -> Bool {
   every at: Position { not is_needless(layout, map, at) }
 }
 
-// `propose` is asked about each cropping spot, and about no other.
+// `propose` is asked about each cropping spot, and about no other. What it proposes is passed
+// over once the variety has run out.
 pub fn adopt(map: Orchard, propose: fn(Position) -> VarietyId?) -> Orchard {
   claim result.only_gives_up_crops_of(map)
   claim needs_every_change(result, map)
@@ -33,7 +34,7 @@ pub fn adopt(map: Orchard, propose: fn(Position) -> VarietyId?) -> Orchard {
     for column in 0..map.grid.column_count {
       at = Position { row, column }
       if layout.spot(at) is :crop(_) and propose(at) is some(variety) {
-        layout.give_up(at, variety)
+        if layout.has_in_stock(variety) { layout.give_up(at, variety) }
       }
     }
   }

@@ -1,4 +1,4 @@
-import ./samples { apple_orchard, orchard_of }
+import ./samples { apple_orchard, orchard_of, with_stock }
 
 const crab = 2
 
@@ -22,4 +22,28 @@ test "giving one spot back can make an earlier one needless" {
   map = orchard_of("A>B", ["B B A"])
   proposal: List<VarietyId?> = [0, none, 1]  // *A B *B
   expect adopt(map, at => proposal[at.column]) == map
+}
+
+fn adopt_crabs(stock: Str) -> Orchard {
+  map = with_stock(apple_orchard(["G G . G G . *C"]), stock)
+  adopt(map, at => if at.column is 1 | 4 { crab } else { none })
+}
+
+test "each new pollinizer takes one tree from stock, and an old one takes none" {
+  both = apple_orchard(["G *C . G *C . *C"])
+  expect adopt_crabs("Rome:1 Crab:5") == with_stock(both, "Rome:1 Crab:3")
+  expect adopt_crabs("Crab:2 Rome") == with_stock(both, "Crab:0 Rome")
+  expect adopt_crabs("Crab") == with_stock(both, "Crab")
+}
+
+test "nothing is planted beyond the stock, whatever is proposed" {
+  expect adopt_crabs("Crab:1") == with_stock(apple_orchard(["G *C . G G . *C"]), "Crab:0")
+  stock = each("", "Rome", "Crab:0")
+  expect adopt_crabs(stock) == with_stock(apple_orchard(["G G . G G . *C"]), stock)
+}
+
+test "a pollinizer that's given back returns to stock" {
+  map = with_stock(apple_orchard(["G G G"]), "Crab:2")
+  expect adopt(map, at => if at.column != 1 { crab } else { none })
+    == with_stock(apple_orchard(["G G *C"]), "Crab:1")
 }
