@@ -65,7 +65,7 @@ fn run_plan(file: cli.FileOrDash, options: PlanOptions) -> u8 {
   source = read_source(file)
   orchard = decode_orchard(file, source)
 
-  // A plan doesn't say which crop each pollinizer replaced, so the input couldn't be recovered.
+  // A saved plan doesn't say which crop each pollinizer replaced, so the input would be lost.
   if options.out is some(out) {
     would_overwrite = is_input(out.path(), file, stdin_file, source) catch e {
       fail Failure.write_failed("{e}")

@@ -35,6 +35,14 @@ const full_report = """
 
   """
 
+// What `plan` prints for the same layout, if it planted the Crab.
+fn planned_report() -> Text {
+  full_report.replace(
+    "Pollinizers: 1",
+    "Order\nCrab: 1 tree\n\nPlanting\nRow 1, spot 2: Crab in place of Gala\n\nPollinizers: 1",
+  )
+}
+
 test "check reads a file or standard input" with scenarios {
   with_orchard("G *C G", () => {
     expect run_command("check in") == CommandResult { stdout: full_report }
@@ -55,9 +63,10 @@ test "check exits with 1 if a tree is unserved" with scenarios {
 
 test "plan prints its layout, and check agrees with what it saved" with scenarios {
   with_orchard("G G G", () => {
-    expect run_command("plan in") == CommandResult { stdout: full_report }
-    expect run_command("plan in --out planned") == CommandResult { stdout: full_report }
+    expect run_command("plan in") == CommandResult { stdout: planned_report() }
+    expect run_command("plan in --out planned") == CommandResult { stdout: planned_report() }
     expect run_command("check planned") == CommandResult { stdout: full_report }
+    expect run_command("plan planned") == CommandResult { stdout: full_report }
   })
 }
 
@@ -67,8 +76,9 @@ test "plan exits with 1 if it finds no full layout, and still saves the best" wi
     expect result.exit_code == 1
     expect result.stdout.contains("Gala at row 1, spot 5: there is no other usable spot in reach.")
     checked = run_command("check planned")
-    expect result
-      == CommandResult { ..checked, stdout: checked.stdout + "No full layout was found.\n" }
+    lists = "Order\nCrab: 1 tree\n\nPlanting\nRow 1, spot 2: Crab in place of Gala\n\n"
+    with_lists = checked.stdout.replace("Unserved\n", lists + "Unserved\n")
+    expect result == CommandResult { ..checked, stdout: with_lists + "No full layout was found.\n" }
   })
 }
 
@@ -92,7 +102,7 @@ test "plan saves a piped orchard to a new file, or over another of the same size
   with_orchard("G G .", () => {
     out = each("new", "in")
     expect run_command("plan - -o {out}", input: orchard_json("G G G"))
-      == CommandResult { stdout: full_report }
+      == CommandResult { stdout: planned_report() }
     expect run_command("check {out}") == CommandResult { stdout: full_report }
   })
 }

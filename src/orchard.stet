@@ -305,6 +305,15 @@ pub fn Orchard.has_in_stock(self, variety: VarietyId) -> Bool {
   @trees_left(variety) != 0
 }
 
+// Returns the varieties that the stock lists, even with none left, and the most wanted first.
+pub fn Orchard.wanted_varieties(self) -> List<VarietyId> {
+  supplies = @stock else return List.filled_by(@varieties.size, id => id)
+  supplies.map(supply => {
+    @varieties.find_where(variety => variety.name == supply.variety)
+      else panic("a stock has only listed varieties")
+  })
+}
+
 // Only the stock differs from `earlier`, and that some of its cropping spots have pollinizers.
 pub spec fn Orchard.only_gives_up_crops_of(self, earlier: Orchard) -> Bool {
   @grid == earlier.grid

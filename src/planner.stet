@@ -2,6 +2,7 @@
 // donors in a plan come from the same check that an existing orchard gets.
 import random
 import ./orchard { Orchard, VarietyId }
+import ./order { OrderLine, Planting, list_order, list_plantings }
 import ./proposals { adopt, needs_every_change }
 import ./search/draft { Draft }
 import ./search/greedy { fill_gaps, visits_per_move }
@@ -11,7 +12,12 @@ import ./search/refine { refine }
 import ./search/site { Site }
 import ./survey { Survey, check }
 
-pub data Plan { layout: Orchard, survey: Survey }
+pub data Plan {
+  layout: Orchard,  // whose stock has what's left
+  survey: Survey,
+  order: List<OrderLine>,
+  plantings: List<Planting>,
+}
 
 // How long to search, in proportion. With 0, the first layout that's found is returned.
 pub type Effort = u16
@@ -33,7 +39,9 @@ pub fn plan(orchard: Orchard, effort: Effort = default_effort) -> Plan {
   pollinizers = search(site, effort)
   layout = adopt(orchard, at => pollinizers[site.spot_at(at)])
   survey = check(layout)
-  Plan { layout, survey }
+  plantings = list_plantings(layout, orchard)
+  order = list_order(layout, plantings)
+  Plan { layout, survey, order, plantings }
 }
 
 // Returns the new pollinizer for each of the site's spots, if it gets one.

@@ -2,17 +2,27 @@
 import unicode
 import ./grid { Position }
 import ./orchard { Orchard, VarietyId }
+import ./order { OrderLine, Planting }
 import ./planner { Plan }
 import ./reasons { Reason, Rejection }
 import ./survey { Served, Survey, Unserved }
 import ./varieties { shared_days }
 
+pub fn describe(orchard: Orchard, survey: Survey) -> Text { describe_with(orchard, survey, [], []) }
+
 // The long list comes first, so that what needs attention is left on the screen.
-pub fn describe(orchard: Orchard, survey: Survey) -> Text {
+fn describe_with(
+  orchard: Orchard,
+  survey: Survey,
+  order: [OrderLine],
+  plantings: [Planting],
+) -> Text {
   sections = [
     section("Donors", survey.served.map(entry => served_line(orchard, entry))),
     "Layout (* pollinizer, . unusable, ! unserved)\n{draw_map(orchard, survey)}",
     count_varieties(orchard),
+    section("Order", order.map(line => order_line(orchard, line))),
+    section("Planting", plantings.map(planting => planting_line(orchard, planting))),
     section("Unserved", survey.unserved.map(entry => unserved_line(orchard, entry))),
     summarize(orchard, survey),
   ]
@@ -20,9 +30,10 @@ pub fn describe(orchard: Orchard, survey: Survey) -> Text {
   sections.filter(text => not text.is_empty()).join("\n")
 }
 
-// The same, but it also says why the planner didn't plant a donor that a tree is said to lack.
+// The same, but it also says what to order and plant, and why the planner didn't plant a donor that
+// a tree is said to lack.
 pub fn describe_plan(plan: Plan) -> Text {
-  var text = describe(plan.layout, plan.survey)
+  var text = describe_with(plan.layout, plan.survey, plan.order, plan.plantings)
   if not plan.survey.is_full() { text.add("No full layout was found.\n") }
   if plan.survey.unserved.any(entry => entry.reason is :no_donor_in_reach(_)) {
     text.add(
@@ -54,6 +65,17 @@ fn served_line(orchard: Orchard, entry: Served) -> Text {
 
   facts = "{distance.text().without_trailing_zeros()} away, {days.with_noun("day", "days")} of shared bloom"
   "{name_tree(orchard, entry.tree)}: {name_tree(orchard, entry.donor)} ({facts})"
+}
+
+fn order_line(orchard: Orchard, line: OrderLine) -> Text {
+  trees = "{orchard.varieties[line.variety].name}: {line.count.with_noun("tree", "trees")}"
+  if line.left is some(left) { "{trees}, {left} left in stock" } else { trees }
+}
+
+fn planting_line(orchard: Orchard, planting: Planting) -> Text {
+  pollinizer = orchard.varieties[planting.variety].name
+  crop = orchard.varieties[planting.replaces].name
+  "Row {planting.at.row + 1}, spot {planting.at.column + 1}: {pollinizer} in place of {crop}"
 }
 
 fn unserved_line(orchard: Orchard, entry: Unserved) -> Text {

@@ -1,5 +1,5 @@
 import ./planner { plan }
-import ./samples { apple_orchard }
+import ./samples { apple_orchard, with_stock }
 import ./survey { check }
 
 fn report_on(take map: List<Text>) -> Text {
@@ -53,5 +53,24 @@ test "a plan says so if it had no spot for a donor" {
     No full layout was found.
     Where a donor is missing, the search found no spot in reach that could be spared for it.
 
+    """)
+}
+
+test "a plan's order and planting come between the varieties and the unserved trees" {
+  orchard =
+    with_stock(apple_orchard(["G G G . F F F", ". . . . . . .", "G G G . G . ."]), "Rome Crab:40")
+  expect describe_plan(plan(orchard)).contains("""
+    Fuji      F            2            0
+
+    Order
+    Rome: 1 tree
+    Crab: 2 trees, 38 left in stock
+
+    Planting
+    Row 1, spot 2: Crab in place of Gala
+    Row 1, spot 6: Rome in place of Fuji
+    Row 3, spot 2: Crab in place of Gala
+
+    Unserved
     """)
 }

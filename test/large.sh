@@ -20,10 +20,11 @@ awk 'BEGIN {
 
 "$PROGRAM" plan farm.json --out planned.json > planned.txt
 "$PROGRAM" check planned.json > checked.txt
-cmp planned.txt checked.txt
+sed '/^Order$/,/^$/d; /^Planting$/,/^$/d' planned.txt | cmp - checked.txt
 
 # A pollinizer accounts for at most 209 spots, so no layout has fewer than 478.
 pollinizers=$(sed -n 's/^Pollinizers: \([0-9]*\) of 99,750 usable spots\.$/\1/p' planned.txt)
 echo "$pollinizers pollinizers"
 [ "$pollinizers" -le 580 ]
 [ "$(grep -c 'of shared bloom)$' planned.txt)" -eq $((99750 - pollinizers)) ]
+[ "$(grep -c ' in place of ' planned.txt)" -eq "$pollinizers" ]

@@ -39,7 +39,8 @@ expect_text out 'Unserved: 6 of 6 cropping trees.'
 
 expect_exit 0 "$PROGRAM" plan bare.json --out planned.json
 expect_text out 'Pollinizers: 2 of 6 usable spots.'
-mv out planned.txt
+expect_text out 'Crab: 2 trees'
+sed '/^Order$/,/^$/d; /^Planting$/,/^$/d' out > planned.txt
 expect_exit 0 "$PROGRAM" check planned.json
 diff planned.txt out
 

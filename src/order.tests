@@ -1,0 +1,30 @@
+import ./samples { apple_orchard, at, with_stock }
+
+const gala = 0
+const jonagold = 1
+const crab = 2
+const rome = 3
+const fuji = 4
+
+fn before() -> Orchard { apple_orchard(["*C G F", "G . J"]) }
+
+fn after() -> Orchard { apple_orchard(["*C G *R", "*C . *C"]) }
+
+test "the plantings are the new pollinizers, in the map's order" {
+  expect list_plantings(after(), before()) == [
+    Planting { at: at(0, 2), variety: rome, replaces: fuji },
+    Planting { at: at(1, 0), variety: crab, replaces: gala },
+    Planting { at: at(1, 2), variety: crab, replaces: jonagold },
+  ]
+
+  expect list_plantings(after(), after()).is_empty()
+}
+
+test "the order follows the stock, or without one, the varieties" {
+  plantings = list_plantings(after(), before())
+  crabs = OrderLine { variety: crab, count: 2, left: none }
+  romes = OrderLine { variety: rome, count: 1, left: none }
+  expect list_order(after(), plantings) == [crabs, romes]
+  expect list_order(with_stock(after(), "Gala:4 Rome:0 Crab"), plantings)
+    == [OrderLine { ..romes, left: 0 }, crabs]
+}
