@@ -380,6 +380,13 @@ pub fn Orchard.donors_for(self, receiver: VarietyId) -> List<VarietyId> {
   donors
 }
 
+// Whether some variety that suits `receiver` has a tree left in stock.
+pub fn Orchard.has_donor_in_stock(self, receiver: VarietyId) -> Bool {
+  require receiver < @varieties.size
+
+  @donors_for(receiver).any(donor => @has_in_stock(donor))
+}
+
 // Returns the map in the form that a Description has it, with its columns lined up.
 pub fn Orchard.map(self) -> List<Text> {
   width = 1 + (@varieties.map(variety => variety.code.char_count()).max() else 1)

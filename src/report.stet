@@ -35,13 +35,18 @@ fn describe_with(
 pub fn describe_plan(plan: Plan) -> Text {
   var text = describe_with(plan.layout, plan.survey, plan.order, plan.plantings)
   if not plan.survey.is_full() { text.add("No full layout was found.\n") }
-  if plan.survey.unserved.any(entry => entry.reason is :no_donor_in_reach(_)) {
+  if plan.survey.unserved.any(entry => lacks_only_a_spot(plan.layout, entry)) {
     text.add(
       "Where a donor is missing, the search found no spot in reach that could be spared for it.\n"
     )
   }
 
   text
+}
+
+fn lacks_only_a_spot(orchard: Orchard, entry: Unserved) -> Bool {
+  entry.reason is :no_donor_in_reach(_)
+    and orchard.has_donor_in_stock(variety_at(orchard, entry.tree))
 }
 
 fn section(title: Str, lines: [Text]) -> Text {
@@ -92,7 +97,12 @@ fn word_reason(orchard: Orchard, receiver: VarietyId, reason: Reason) -> Text {
     :isolated => "there is no other usable spot in reach."
     :no_donor_in_reach(rejections) => {
       wanted = orchard.donors_for(receiver).map(id => orchard.varieties[id].name).join(" or ")
-      "there is no {wanted} in reach, and {word_rejections(orchard, rejections)}."
+      text = "there is no {wanted} in reach, and {word_rejections(orchard, rejections)}."
+      if orchard.has_donor_in_stock(receiver) {
+        text
+      } else {
+        text + " None that suits it is left in stock."
+      }
     }
   }
 }

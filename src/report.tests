@@ -1,5 +1,5 @@
 import ./planner { plan }
-import ./samples { apple_orchard, with_stock }
+import ./samples { apple_orchard, orchard_of, with_stock }
 import ./survey { check }
 
 fn report_on(take map: List<Text>) -> Text {
@@ -73,4 +73,31 @@ test "a plan's order and planting come between the varieties and the unserved tr
 
     Unserved
     """)
+}
+
+fn check_with_stock(stock: Str) -> Text {
+  orchard = with_stock(orchard_of("G>J C>J R>F", ["J *R . J . C"]), stock)
+  describe(orchard, check(orchard))
+}
+
+test "a tree with no donor in reach is told if none is in stock, and no other tree is" {
+  expect check_with_stock(each("", "R", "C:0 G:0 R:5")).contains("""
+    J at row 1, spot 1: there is no G or C in reach, and R can't fertilize it. None that suits it is left in stock.
+    J at row 1, spot 4: there is no other usable spot in reach.
+    C at row 1, spot 6: no variety is listed as fertilizing it.
+
+    """)
+  expect not check_with_stock(each("G", "G:0 C:1")).contains("stock")
+}
+
+test "a plan goes by what's left, and blames the spots only if a suitable tree is" {
+  orchard = apple_orchard(["G G G G"])
+  report = describe_plan(plan(with_stock(orchard, "Crab:1 Rome")))
+  expect report.contains(" None that suits it is left in stock.\n")
+  expect report.ends_with("No full layout was found.\n")
+
+  // The G and the F need the same spot, and the Js have no donor in stock.
+  mixed = describe_plan(plan(with_stock(orchard_of("C>G R>F X>J", ["G G F . J J"]), "C R")))
+  expect mixed.count("None that suits it") == 2
+  expect mixed.ends_with("could be spared for it.\n")
 }
