@@ -114,6 +114,42 @@ pub fn Model.has_needless_group(self, map: Model) -> Bool {
   groups[1..].any(group => @count_dependents(map, group) == 0)
 }
 
+// Returns the varieties that may be planted, with the most wanted first.
+fn Model.wanted(self) -> List<Size> {
+  names = @description.varieties.map(variety => variety.name)
+  stock = @description.stock else return List.filled_by(names.size, id => Size(id))
+  stock.map(supply => Size(names.find(supply.variety) else panic("that's a variety")))
+}
+
+pub fn Model.count_planted(self, map: Model, variety: Size) -> Int {
+  @changes_from(map).count(index => @trees[index].variety == variety)
+}
+
+// Whether the grower's stock has another tree of the variety, after those that are planted here.
+fn Model.has_left(self, map: Model, variety: Size) -> Bool {
+  stock = map.description.stock else return true
+  name = map.description.varieties[variety].name
+  supply = stock.first_where(each => each.variety == name) else return false
+  count = supply.count else return true
+  @count_planted(map, variety) < count
+}
+
+// Whether a more wanted variety, with trees left, could take a new pollinizer's spot, and leave no
+// more trees unserved and no pollinizers needless.
+pub fn Model.overlooks_preference(self, map: Model) -> Bool {
+  for index in @changes_from(map) {
+    for variety in map.wanted() {
+      if variety == @trees[index].variety { break }
+      if not @has_left(map, variety) { continue }
+      var changed = copy self
+      changed.trees[index].variety = variety
+      if changed.rank(map) <= @rank(map) and not changed.has_needless_group(map) { return true }
+    }
+  }
+
+  false
+}
+
 // Lower is better: the fewest unserved trees that some variety suits, then the most served trees,
 // and then the fewest new pollinizers.
 pub fn Model.rank(self, map: Model) -> (Int, Int, Int) {

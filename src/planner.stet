@@ -8,6 +8,7 @@ import ./search/draft { Draft }
 import ./search/greedy { fill_gaps, visits_per_move }
 import ./search/groups { drop_needless_groups }
 import ./search/patterns { try_patterns }
+import ./search/preference { prefer_wanted }
 import ./search/refine { refine }
 import ./search/site { Site }
 import ./survey { Survey, check }
@@ -61,5 +62,6 @@ fn search(site: Site, effort: Int) -> List<VarietyId?> {
 
   refine(edit draft, rounds, edit rng)
   drop_needless_groups(edit draft, site.crop_spots)
+  prefer_wanted(edit draft)
   draft.pollinizer
 }

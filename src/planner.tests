@@ -2,7 +2,7 @@ import random
 import ./grid { Distance, Length }
 import ./model { Model }
 import ./orchard { Description }
-import ./samples { apple_orchard, at, orchard_of, random_description }
+import ./samples { apple_orchard, at, orchard_of, random_description, with_stock }
 import ./survey { Unserved }
 
 fn planned_map(take map: List<Text>) -> List<Text> {
@@ -140,4 +140,55 @@ test "a small block gets the least number of pollinizers" {
 // The least possible is 536, and reworking patches alone stays above 560 at this effort.
 test "a large block gets close to the least number of pollinizers" {
   expect pollinizers_for_block(50, 50, 1, 2) <= 545
+}
+
+// Returns the planned map's rows, with slashes between them.
+fn planned_from(stock: Str, orchard: Orchard) -> Text {
+  plan(with_stock(orchard, stock)).layout
+    .map()
+    .map(line => line.words().list().join(" "))
+    .join(" / ")
+}
+
+test "a variety that's left out isn't planted, though its trees in the map are still donors" {
+  orchard = orchard_of("M>G S>G", ["G *M G . G G G"])
+  expect planned_from(each("S", "M:0 S:1", "G S"), orchard) == "G *M G . G *S G"
+  expect planned_from(each("", "G", "S:0"), orchard) == "G *M G . G G G"
+}
+
+// Nothing suits an R.
+test "a tree whose donors are out of stock still counts as unserved, so its spot is used first" {
+  orchard =
+    Orchard.new(Description { ..orchard_of("R>X C>G Y>F", ["R F G"]).describe(), max_distance: 2 })
+  expect planned_from("C", orchard) == "R *C G"
+}
+
+test "the most wanted variety that will do is planted" {
+  orchard = orchard_of("M>G S>G S>F", ["G F F", ". . .", "G G G"])
+  expect planned_from("M S", orchard) == "G *S F / . . . / G *M G"
+  expect planned_from("S M", orchard) == "G *S F / . . . / G *S G"
+  expect plan(orchard).layout.map() == [" G *S  F", " .  .  .", " G *M  G"]
+}
+
+test "one variety is ordered for a block where it alone would do" {
+  orchard = orchard_of("R>B V>B L>B", List.filled(12, "B ".repeat(20)))
+  expect plan(orchard, 5).order.map(line => orchard.varieties[line.variety].name) == ["R"]
+  expect plan(with_stock(orchard, "L V R"), 5).order
+      .map(line => orchard.varieties[line.variety].name)
+    == ["L"]
+}
+
+// An S in place of the M would serve the F too, and the J would then have to be put back.
+test "a preference doesn't leave one more tree unserved" {
+  orchard = orchard_of("S>G S>F M>G X>J", [". G . .", "G G F J"])
+  expect planned_from("S M", orchard) == ". G . . / G *M F *S"
+}
+
+test "no variety is planted where a more wanted one would do as well" (
+  seed: u32,
+  effort: LowEffort,
+) {
+  description = random_description(seed, 4, 4)
+  after = Model.new(plan(Orchard.new(description), effort).layout.describe())
+  expect not after.overlooks_preference(Model.new(description))
 }

@@ -14,6 +14,8 @@ pub type Draft {
   pub readonly cost: Cost,
   // The new pollinizer on each spot, if the spot is given up.
   pub readonly pollinizer: List<VarietyId?>,
+  // Where each variety has been planted, if its stock has a count.
+  pub readonly planted: List<Set<SpotId>>,
   // How many donors the crop on each spot has, or would have if it weren't given up.
   donor_count: List<Int>,
   // The sum of those donors' spots, which names the donor when there's just one.
@@ -34,6 +36,7 @@ pub fn Draft.new(site: Site) -> Draft {
     site,
     cost: Cost { unserved: 0, crops_given_up: 0, pollinizers: 0 },
     pollinizer: List.filled(size, none),
+    planted: List.filled_by(site.no_variety, _ => Set<SpotId>()),
     donor_count: List.filled(size, 0),
     donor_sum: List.filled(size, 0),
     dependents: List.filled(size, 0),
@@ -65,6 +68,11 @@ pub fn Draft.is_unserved(self, spot: SpotId) -> Bool {
 }
 
 pub fn Draft.is_served(self, spot: SpotId) -> Bool { @donor_count[spot] > 0 and @needs_donor(spot) }
+
+pub fn Draft.has_left(self, variety: VarietyId) -> Bool {
+  count = @site.stock[variety] else return true
+  @planted[variety].size < count
+}
 
 fn Draft.variety_on(self, spot: SpotId) -> VarietyId { @pollinizer[spot] else @site.original[spot] }
 
@@ -107,6 +115,11 @@ pub fn Draft.plant(edit self, spot: SpotId, pollinizer: VarietyId?) {
   added = Int(pollinizer is not none) - Int(@pollinizer[spot] is not none)
   @cost.pollinizers += added
   if site.can_crop(spot) { @cost.crops_given_up += added }
+  if @pollinizer[spot] is some(variety) and site.stock[variety] is not none {
+    @planted[variety].swap_remove(spot)
+  }
+
+  if pollinizer is some(variety) and site.stock[variety] is not none { @planted[variety].add(spot) }
   @pollinizer[spot] = pollinizer
   @add_to_totals(spot)
 
@@ -140,6 +153,19 @@ pub fn Draft.gain(self, spot: SpotId, pollinizer: VarietyId) -> Int {
   }
 
   gain
+}
+
+// Returns the other spots that are the only donor of some tree that this pollinizer would serve.
+pub fn Draft.donors_relieved_by(self, spot: SpotId, pollinizer: VarietyId) -> List<SpotId> {
+  suited = @site.suited_by(pollinizer)
+  var donors = List<SpotId>()
+  for offset in @site.offsets {
+    tree = spot + offset
+    if @donor_count[tree] != 1 or not @needs_donor(tree) or @donor_sum[tree] == spot { continue }
+    if suited[@site.receiver[tree]] { donors.push_unique(@donor_sum[tree]) }
+  }
+
+  donors
 }
 
 // Returns the trees that have become unserved since the last call, and still are.

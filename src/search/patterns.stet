@@ -44,7 +44,10 @@ fn plant_pattern(edit draft: Draft, pattern: Pattern, edit rng: Rng) {
 
 fn plant_best_variety(edit draft: Draft, spot: SpotId) {
   if not draft.site.is_crop[spot] { return }
-  gains = List.filled_by(draft.site.no_variety, variety => draft.gain(spot, variety))
+  gains = List.filled_by(draft.site.no_variety, variety => {
+    if draft.site.stock[variety] == 0 { 0 } else { draft.gain(spot, variety) }
+  })
+
   if gains.find_max_by(gain => gain) is some(variety) and gains[variety] > 0 {
     draft.plant(spot, variety)
   }

@@ -2,6 +2,7 @@
 // so that the same offsets lead from any spot to those in its reach.
 import ../grid { Grid, Position }
 import ../orchard { Orchard, VarietyId }
+import ../stock { Count }
 
 pub type SpotId = Int
 
@@ -17,8 +18,12 @@ pub type Site {
   // no variety suits is left out, or the search would give up its spot just to be rid of it.
   pub readonly receiver: List<VarietyId>,
   pub readonly is_crop: List<Bool>,
-  // For each receiver, the varieties that suit it.
+  // For each receiver, the varieties in stock that suit it.
   pub readonly donors: List<List<VarietyId>>,
+  // How many trees of each variety can be planted, or none if it's unlimited.
+  pub readonly stock: List<Count?>,
+  // The varieties that the stock lists, with the most wanted first.
+  pub readonly wanted: List<VarietyId>,
   // An id past the last variety's, which suits nothing and which nothing suits.
   pub readonly no_variety: VarietyId,
   suitable: List<Bool>,  // by donor, and then by receiver
@@ -35,6 +40,8 @@ pub fn Site.new(orchard: Orchard) -> Site {
   width = grid.column_count + column_margin
   size = (grid.row_count + 2 * row_margin) * width + column_margin
   no_variety = orchard.varieties.size
+  suited = List.filled_by(no_variety, receiver => orchard.donors_for(receiver))
+  stock = List.filled_by(no_variety, variety => orchard.trees_left(variety))
   var site = Site {
     grid,
     offsets: list_offsets(grid, row_margin, column_margin, width),
@@ -42,7 +49,9 @@ pub fn Site.new(orchard: Orchard) -> Site {
     original: List.filled(size, no_variety),
     receiver: List.filled(size, no_variety),
     is_crop: List.filled(size, false),
-    donors: List.filled_by(no_variety, receiver => orchard.donors_for(receiver)),
+    donors: suited.map(donors => donors.filter(donor => stock[donor] != 0)),
+    stock,
+    wanted: orchard.wanted_varieties(),
     no_variety,
     suitable: List.filled((no_variety + 1) * (no_variety + 1), false),
     width,
@@ -50,9 +59,7 @@ pub fn Site.new(orchard: Orchard) -> Site {
   }
 
   for receiver in 0..no_variety {
-    for donor in orchard.donors_for(receiver) {
-      site.suitable[donor * (no_variety + 1) + receiver] = true
-    }
+    for donor in suited[receiver] { site.suitable[donor * (no_variety + 1) + receiver] = true }
   }
 
   for row, spots in orchard.rows {
@@ -62,7 +69,7 @@ pub fn Site.new(orchard: Orchard) -> Site {
       :crop(variety) = content else continue
       site.crop_spots.push(spot)
       site.is_crop[spot] = true
-      if not site.donors[variety].is_empty() { site.receiver[spot] = variety }
+      if not suited[variety].is_empty() { site.receiver[spot] = variety }
     }
   }
 
