@@ -156,7 +156,8 @@ pub fn Model.rank(self, map: Model) -> (Int, Int, Int) {
   (@count_unserved_with_hope(), -@survey().served.size, @changes_from(map).size)
 }
 
-// Tries every layout that has no needless pollinizers, and returns the best rank.
+// Tries every layout that the stock allows and that has no needless pollinizers, and returns the
+// best rank.
 pub fn Model.best_possible(self) -> (Int, Int, Int) { @best_from(self, 0) }
 
 fn Model.best_from(self, map: Model, from: Size) -> (Int, Int, Int) {
@@ -168,6 +169,7 @@ fn Model.best_from(self, map: Model, from: Size) -> (Int, Int, Int) {
   tree = @trees[from]
   if not tree.is_cropping { return best }
   for variety in 0..@description.varieties.size {
+    if not @has_left(map, variety) { continue }
     var changed = copy self
     changed.trees[from] = Tree { at: tree.at, variety, is_cropping: false }
     outcome = changed.best_from(map, from + 1)

@@ -9,6 +9,7 @@ import ./search/greedy { fill_gaps, visits_per_move }
 import ./search/groups { drop_needless_groups }
 import ./search/patterns { try_patterns }
 import ./search/preference { prefer_wanted }
+import ./search/ration { fit_to_stock }
 import ./search/refine { refine }
 import ./search/site { Site }
 import ./survey { Survey, check }
@@ -62,6 +63,15 @@ fn search(site: Site, effort: Int) -> List<VarietyId?> {
 
   refine(edit draft, rounds, edit rng)
   drop_needless_groups(edit draft, site.crop_spots)
+
+  // So far the counts were ignored, so that a stock that's enough costs the plan nothing.
+  if site.wanted.any(variety => draft.is_overdrawn(variety)) {
+    fit_to_stock(edit draft)
+    draft.start_rationing()
+    fill_gaps(edit draft, edit rng)
+    drop_needless_groups(edit draft, site.crop_spots)
+  }
+
   prefer_wanted(edit draft)
   draft.pollinizer
 }

@@ -2,7 +2,9 @@ import random
 import ./grid { Distance, Length }
 import ./model { Model }
 import ./orchard { Description }
-import ./samples { apple_orchard, at, orchard_of, random_description, with_stock }
+import ./samples {
+  apple_orchard, at, orchard_of, random_description, random_stocked_description, with_stock,
+}
 import ./survey { Unserved }
 
 fn planned_map(take map: List<Text>) -> List<Text> {
@@ -191,4 +193,44 @@ test "no variety is planted where a more wanted one would do as well" (
   description = random_description(seed, 4, 4)
   after = Model.new(plan(Orchard.new(description), effort).layout.describe())
   expect not after.overlooks_preference(Model.new(description))
+}
+
+test "short stock goes where it leaves the fewest trees unserved" {
+  orchard = orchard_of("S>G", ["G G . . G . G G G", ". . . G G G . . .", ". . . . G . . . ."])
+  expect planned_from("S:1", orchard)
+    == "G G . . G . G G G / . . . G *S G . . . / . . . . G . . . ."
+  expect planned_from("S:2", orchard)
+    == "G G . . G . G *S G / . . . G *S G . . . / . . . . G . . . ."
+}
+
+test "a scarce variety goes where no other will do" {
+  orchard = orchard_of("S>G S>F M>G", ["G G G G G G . F F F"])
+  expect planned_from(each("S:1 M", "M S:1", "S:1 M:2"), orchard) == "G *M G G *M G . F *S F"
+}
+
+// Three blocks of 30 by 15, with tracks between them.
+fn three_blocks(pairings: Str) -> Orchard {
+  orchard_of(
+    pairings,
+    List.filled(30, "X ".repeat(15) + ". " + "Y ".repeat(15) + ". " + "Z ".repeat(15)),
+  )
+}
+
+test "so it does in a large orchard, where that takes a chain of swaps" {
+  orchard = three_blocks("A>Y A>X B>Z B>Y C>Z")
+  unlimited = plan(orchard, 0).plantings
+  needs = [0, 1, 2].map(block => unlimited.count(planting => planting.at.column / 16 == block))
+  result = plan(with_stock(orchard, "A:{needs[0]} B:{needs[1]} C:{needs[2]}"), 0)
+  expect result.survey.is_full()
+  expect result.plantings.size == unlimited.size
+}
+
+test "a stock that's ample gives the same layout as an unlimited one" (
+  seed: u32,
+  effort: LowEffort,
+) {
+  orchard = Orchard.new(random_description(seed, 6, 7))
+  unlimited = plan(orchard, effort)
+  stock = orchard.varieties.map(variety => "{variety.name}:42").join(" ")
+  expect plan(with_stock(orchard, stock), effort).layout.rows == unlimited.layout.rows
 }

@@ -16,6 +16,8 @@ pub type Draft {
   pub readonly pollinizer: List<VarietyId?>,
   // Where each variety has been planted, if its stock has a count.
   pub readonly planted: List<Set<SpotId>>,
+  // Until this is set, the search plants a variety that has run out, as if there were more.
+  pub readonly is_rationed: Bool,
   // How many donors the crop on each spot has, or would have if it weren't given up.
   donor_count: List<Int>,
   // The sum of those donors' spots, which names the donor when there's just one.
@@ -37,6 +39,7 @@ pub fn Draft.new(site: Site) -> Draft {
     cost: Cost { unserved: 0, crops_given_up: 0, pollinizers: 0 },
     pollinizer: List.filled(size, none),
     planted: List.filled_by(site.no_variety, _ => Set<SpotId>()),
+    is_rationed: false,
     donor_count: List.filled(size, 0),
     donor_sum: List.filled(size, 0),
     dependents: List.filled(size, 0),
@@ -72,6 +75,19 @@ pub fn Draft.is_served(self, spot: SpotId) -> Bool { @donor_count[spot] > 0 and 
 pub fn Draft.has_left(self, variety: VarietyId) -> Bool {
   count = @site.stock[variety] else return true
   @planted[variety].size < count
+}
+
+pub fn Draft.is_overdrawn(self, variety: VarietyId) -> Bool {
+  @site.stock[variety] is some(count) and @planted[variety].size > count
+}
+
+pub fn Draft.may_plant(self, variety: VarietyId) -> Bool { not @is_rationed or @has_left(variety) }
+
+pub fn Draft.start_rationing(edit self) { @is_rationed = true }
+
+// Whether the crop on the spot is unserved, or would be if it weren't given up.
+pub fn Draft.crop_lacks_donor(self, spot: SpotId) -> Bool {
+  @donor_count[spot] == 0 and @site.can_crop(spot)
 }
 
 fn Draft.variety_on(self, spot: SpotId) -> VarietyId { @pollinizer[spot] else @site.original[spot] }
@@ -139,16 +155,25 @@ pub fn Draft.plant(edit self, spot: SpotId, pollinizer: VarietyId?) {
 
 // Returns how many fewer trees would be unserved with this pollinizer on the spot.
 pub fn Draft.gain(self, spot: SpotId, pollinizer: VarietyId) -> Int {
+  @weighted_gain(spot, pollinizer, _ => 1)
+}
+
+pub fn Draft.weighted_gain(
+  self,
+  spot: SpotId,
+  pollinizer: VarietyId,
+  weight: fn(SpotId) -> Int,
+) -> Int {
   suited = @site.suited_by(pollinizer)
-  var gain = Int(@is_unserved(spot))
+  var gain = if @is_unserved(spot) { weight(spot) } else { 0 }
   for offset in @site.offsets {
     tree = spot + offset
     if @donor_count[tree] > 1 or not @needs_donor(tree) { continue }
     is_suited = suited[@site.receiver[tree]]
     if @donor_count[tree] == 0 {
-      gain += Int(is_suited)
+      gain += Int(is_suited) * weight(tree)
     } else if @donor_sum[tree] == spot {
-      gain -= Int(not is_suited)
+      gain -= Int(not is_suited) * weight(tree)
     }
   }
 

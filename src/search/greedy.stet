@@ -29,12 +29,15 @@ pub fn fill_gaps(edit draft: Draft, edit rng: Rng) {
 // Returns none if every way to serve the tree would leave as many trees unserved.
 fn best_move(draft: Draft, tree: SpotId, edit rng: Rng) -> Move? {
   site = draft.site
+  donors = site.donors[site.receiver[tree]].filter(donor => draft.may_plant(donor))
+  if donors.is_empty() { return none }
+
   var candidates = site.crop_spots_near(tree)
   rng.shuffle(edit candidates)
 
   var best: Move? = none, best_score = 0
   for spot in candidates.first_items(max_candidates) {
-    for pollinizer in site.donors[site.receiver[tree]] {
+    for pollinizer in donors {
       gain = draft.gain(spot, pollinizer)
 
       // A tie goes to the spot that costs least, and then to the variety that's listed first.
