@@ -31,6 +31,9 @@ pub const default_effort: Effort = 100
 const rounds_per_tree = 10
 const max_visits = 5_000_000
 
+// If the stock is short, the search goes on for this much longer.
+const max_rationed_visits = max_visits / 4
+
 // Returns a layout with few new pollinizers. The same orchard always gets the same plan.
 pub fn plan(orchard: Orchard, effort: Effort = default_effort) -> Plan {
   claim result.survey.is_true_of(result.layout)
@@ -46,12 +49,13 @@ pub fn plan(orchard: Orchard, effort: Effort = default_effort) -> Plan {
   Plan { layout, survey, order, plantings }
 }
 
+fn count_rounds(site: Site, effort: Int, visits: Int) -> Int {
+  min(effort * rounds_per_tree * site.crop_spots.size, effort * visits / visits_per_move(site))
+}
+
 // Returns the new pollinizer for each of the site's spots, if it gets one.
 fn search(site: Site, effort: Int) -> List<VarietyId?> {
-  rounds = min(
-    effort * rounds_per_tree * site.crop_spots.size,
-    effort * max_visits / visits_per_move(site),
-  )
+  rounds = count_rounds(site, effort, max_visits)
   empty = Draft.new(site)
   var rng = random.new(0), draft = copy empty
   fill_gaps(edit draft, edit rng)
@@ -69,6 +73,7 @@ fn search(site: Site, effort: Int) -> List<VarietyId?> {
     fit_to_stock(edit draft)
     draft.start_rationing()
     fill_gaps(edit draft, edit rng)
+    refine(edit draft, count_rounds(site, effort, max_rationed_visits), edit rng)
     drop_needless_groups(edit draft, site.crop_spots)
   }
 

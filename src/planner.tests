@@ -114,6 +114,10 @@ test "a tiny orchard gets the best layout that there is" {
   expect_best_layout(random_description(u32(each(0..200)), 2, 3))
 }
 
+test "so does one whose stock is short" {
+  expect_best_layout(random_stocked_description(u32(each(0..200)), 2, 3))
+}
+
 // Nothing pollinates an R.
 test "so does a row with any mix of trees that can and can't crop" {
   var row = ""

@@ -14,16 +14,17 @@ pub type Draft {
   pub readonly cost: Cost,
   // The new pollinizer on each spot, if the spot is given up.
   pub readonly pollinizer: List<VarietyId?>,
-  // Where each variety has been planted, if its stock has a count.
-  pub readonly planted: List<Set<SpotId>>,
+  planted_count: List<Int>,  // by variety
   // Until this is set, the search plants a variety that has run out, as if there were more.
   pub readonly is_rationed: Bool,
+  // Where each variety is planted. It's slow to keep up, so that's only done once it's rationed.
+  pub readonly planted: List<Set<SpotId>>,
   // How many donors the crop on each spot has, or would have if it weren't given up.
   donor_count: List<Int>,
   // The sum of those donors' spots, which names the donor when there's just one.
   donor_sum: List<Int>,
   // How many cropping trees would lose their only donor, if each spot were given back to its crop.
-  dependents: List<Int>,
+  pub readonly dependents: List<Int>,
   // These hold every spot that became unserved or needless, and some that no longer are.
   maybe_unserved: List<SpotId>,
   maybe_needless: List<SpotId>,
@@ -38,8 +39,9 @@ pub fn Draft.new(site: Site) -> Draft {
     site,
     cost: Cost { unserved: 0, crops_given_up: 0, pollinizers: 0 },
     pollinizer: List.filled(size, none),
-    planted: List.filled_by(site.no_variety, _ => Set<SpotId>()),
+    planted_count: List.filled(site.no_variety, 0),
     is_rationed: false,
+    planted: List.filled_by(site.no_variety, _ => Set<SpotId>()),
     donor_count: List.filled(size, 0),
     donor_sum: List.filled(size, 0),
     dependents: List.filled(size, 0),
@@ -74,16 +76,21 @@ pub fn Draft.is_served(self, spot: SpotId) -> Bool { @donor_count[spot] > 0 and 
 
 pub fn Draft.has_left(self, variety: VarietyId) -> Bool {
   count = @site.stock[variety] else return true
-  @planted[variety].size < count
+  @planted_count[variety] < count
 }
 
 pub fn Draft.is_overdrawn(self, variety: VarietyId) -> Bool {
-  @site.stock[variety] is some(count) and @planted[variety].size > count
+  @site.stock[variety] is some(count) and @planted_count[variety] > count
 }
 
 pub fn Draft.may_plant(self, variety: VarietyId) -> Bool { not @is_rationed or @has_left(variety) }
 
-pub fn Draft.start_rationing(edit self) { @is_rationed = true }
+pub fn Draft.start_rationing(edit self) {
+  @is_rationed = true
+  for spot in @site.crop_spots {
+    if @pollinizer[spot] is some(variety) { @planted[variety].add(spot) }
+  }
+}
 
 // Whether the crop on the spot is unserved, or would be if it weren't given up.
 pub fn Draft.crop_lacks_donor(self, spot: SpotId) -> Bool {
@@ -119,6 +126,20 @@ fn Draft.is_needless(self, spot: SpotId) -> Bool {
   @dependents[spot] == 0 and @pollinizer[spot] is not none
 }
 
+fn Draft.record_planting(edit self, spot: SpotId, pollinizer: VarietyId?) {
+  if @pollinizer[spot] is some(variety) {
+    @planted_count[variety] -= 1
+    if @is_rationed { @planted[variety].swap_remove(spot) }
+  }
+
+  if pollinizer is some(variety) {
+    @planted_count[variety] += 1
+    if @is_rationed { @planted[variety].add(spot) }
+  }
+
+  @pollinizer[spot] = pollinizer
+}
+
 // Puts a pollinizer on a spot, or with none, gives the spot back to its crop.
 pub fn Draft.plant(edit self, spot: SpotId, pollinizer: VarietyId?) {
   require @site.is_crop[spot]
@@ -131,12 +152,7 @@ pub fn Draft.plant(edit self, spot: SpotId, pollinizer: VarietyId?) {
   added = Int(pollinizer is not none) - Int(@pollinizer[spot] is not none)
   @cost.pollinizers += added
   if site.can_crop(spot) { @cost.crops_given_up += added }
-  if @pollinizer[spot] is some(variety) and site.stock[variety] is not none {
-    @planted[variety].swap_remove(spot)
-  }
-
-  if pollinizer is some(variety) and site.stock[variety] is not none { @planted[variety].add(spot) }
-  @pollinizer[spot] = pollinizer
+  @record_planting(spot, pollinizer)
   @add_to_totals(spot)
 
   suited_now = site.suited_by(@variety_on(spot))

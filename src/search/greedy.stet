@@ -54,8 +54,8 @@ fn cheapness(draft: Draft, spot: SpotId) -> Int {
   if draft.pollinizer[spot] is not none { 2 } else if draft.site.can_crop(spot) { 0 } else { 1 }
 }
 
-// Estimates how many spots are visited to choose and plant one pollinizer.
+// Estimates how many spots are visited to choose and plant one pollinizer. It counts the varieties
+// that are out of stock too, so that leaving them out doesn't make the search longer.
 pub fn visits_per_move(site: Site) -> Int {
-  varieties = site.donors.map(donors => donors.size).max() else 0
-  (site.offsets.size + 10) * (min(site.offsets.size, max_candidates) * varieties + 10)
+  (site.offsets.size + 10) * (min(site.offsets.size, max_candidates) * site.max_donors + 10)
 }

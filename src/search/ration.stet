@@ -29,9 +29,7 @@ pub fn fit_to_stock(edit draft: Draft) {
     weights: weigh(draft),
   }
 
-  for spots in draft.planted {
-    for spot in spots { offers.add(draft, spot) }
-  }
+  for spot in site.crop_spots { offers.add(draft, spot) }
 
   for variety in 0..site.no_variety {
     while draft.is_overdrawn(variety) {

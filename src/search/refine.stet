@@ -1,10 +1,14 @@
 // Improves a draft by reworking one small patch at a time. A change that does no harm is kept, so
 // pollinizers drift until one of them is no longer needed.
 import random { Rng }
+import ../orchard { VarietyId }
 import ./draft { Draft }
 import ./greedy { fill_gaps }
 import ./groups { drop_needless_groups }
 import ./site { SpotId }
+
+// This many pollinizers are compared, to choose one to move elsewhere.
+const sample_size = 4
 
 pub fn refine(edit draft: Draft, rounds: Int, edit rng: Rng) {
   site = draft.site
@@ -12,7 +16,9 @@ pub fn refine(edit draft: Draft, rounds: Int, edit rng: Rng) {
   for round in 0..rounds {
     if round % site.crop_spots.size == 0 {
       unserved = site.crop_spots.filter(tree => {
-        draft.is_unserved(tree) and not site.crop_spots_near(tree).is_empty()
+        draft.is_unserved(tree)
+          and not site.donors[site.receiver[tree]].is_empty()
+          and not site.crop_spots_near(tree).is_empty()
       })
     }
 
@@ -40,7 +46,12 @@ fn rework(edit draft: Draft, tree: SpotId, edit rng: Rng) {
 
   // The greedy step never makes a move that only pays off later, so one is made at random.
   if site.can_crop(tree) and rng.chance(0.5) {
-    draft.plant(neighbor, rng.choice(site.donors[site.receiver[tree]]))
+    pollinizer = rng.choice(site.donors[site.receiver[tree]])
+    if pollinizer is some(variety) and not draft.may_plant(variety) {
+      return_to_stock(edit draft, variety, edit rng)
+    }
+
+    draft.plant(neighbor, pollinizer)
   }
 
   fill_gaps(edit draft, edit rng)
@@ -58,4 +69,17 @@ fn clear_around(edit draft: Draft, center: SpotId) {
   for offset in site.offsets {
     if draft.pollinizer[center + offset] is not none { draft.plant(center + offset, none) }
   }
+}
+
+// Takes up a pollinizer of the variety from anywhere in the orchard, and favors one that few trees
+// depend on.
+fn return_to_stock(edit draft: Draft, variety: VarietyId, edit rng: Rng) {
+  spots = draft.planted[variety]
+  var chosen = spots.key_at(rng.below(spots.size))
+  for _ in 1..sample_size {
+    other = spots.key_at(rng.below(spots.size))
+    if draft.dependents[other] < draft.dependents[chosen] { chosen = other }
+  }
+
+  draft.plant(chosen, none)
 }

@@ -20,6 +20,8 @@ pub type Site {
   pub readonly is_crop: List<Bool>,
   // For each receiver, the varieties in stock that suit it.
   pub readonly donors: List<List<VarietyId>>,
+  // The most varieties that suit one receiver, whether they're in stock or not.
+  pub readonly max_donors: Int,
   // How many trees of each variety can be planted, or none if it's unlimited.
   pub readonly stock: List<Count?>,
   // The varieties that the stock lists, with the most wanted first.
@@ -50,6 +52,7 @@ pub fn Site.new(orchard: Orchard) -> Site {
     receiver: List.filled(size, no_variety),
     is_crop: List.filled(size, false),
     donors: suited.map(donors => donors.filter(donor => stock[donor] != 0)),
+    max_donors: suited.map(donors => donors.size).max() else 0,
     stock,
     wanted: orchard.wanted_varieties(),
     no_variety,
