@@ -238,3 +238,12 @@ test "a stock that's ample gives the same layout as an unlimited one" (
   stock = orchard.varieties.map(variety => "{variety.name}:42").join(" ")
   expect plan(with_stock(orchard, stock), effort).layout.rows == unlimited.layout.rows
 }
+
+// With enough Bs, the C's spot goes to the N's donor, since the Bs serve the Ts in its place.
+test "a spot goes back to its crop, if the pollinizers that took over its work are short" {
+  rows: List<Text> = [". U . . . U . . ", "U U T C T U U . ", ". . . N . . . . "]
+  orchard = with_stock(orchard_of("C>T B>T B>U A>N", rows.map(row => row.repeat(4))), "A B:1")
+  result = plan(orchard, each(0, default_effort))
+  expect Model.new(orchard.describe()).count_unserved_with_hope() == 28
+  expect Model.new(result.layout.describe()).count_unserved_with_hope() == 25
+}

@@ -46,6 +46,19 @@ pub fn fit_to_stock(edit draft: Draft) {
       if last != site.no_variety and not draft.has_left(last) { offers.weights = weigh(draft) }
     }
   }
+
+  give_back_harmful(edit draft)
+}
+
+// A crop may serve more trees than its pollinizer does, now that their other donors are gone.
+fn give_back_harmful(edit draft: Draft) {
+  site = draft.site
+  for spot in site.crop_spots {
+    if draft.pollinizer[spot] is none { continue }
+    if draft.gain(spot, site.original[spot]) > Int(draft.crop_lacks_donor(spot)) {
+      draft.plant(spot, none)
+    }
+  }
 }
 
 // A tree that a spare variety suits can still be served from another spot. One that only scarce
