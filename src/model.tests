@@ -1,7 +1,9 @@
 // The spec's rules, worked out slowly from a Description. It calls none of the library's code.
 import ./grid { Position }
 import ./orchard { Description }
+import ./order { OrderLine, Planting }
 import ./reasons { Reason, Rejection }
+import ./stock { Stock, Supply }
 import ./survey { Served, Survey, Unserved }
 import ./varieties { Mismatch }
 
@@ -121,7 +123,7 @@ fn Model.wanted(self) -> List<Size> {
   stock.map(supply => Size(names.find(supply.variety) else panic("that's a variety")))
 }
 
-pub fn Model.count_planted(self, map: Model, variety: Size) -> Int {
+fn Model.count_planted(self, map: Model, variety: Size) -> Int {
   @changes_from(map).count(index => @trees[index].variety == variety)
 }
 
@@ -132,6 +134,34 @@ fn Model.has_left(self, map: Model, variety: Size) -> Bool {
   supply = stock.first_where(each => each.variety == name) else return false
   count = supply.count else return true
   @count_planted(map, variety) < count
+}
+
+pub fn Model.plantings(self, map: Model) -> List<Planting> {
+  @changes_from(map).map(index => Planting {
+    at: @trees[index].at,
+    variety: @trees[index].variety,
+    replaces: map.trees[index].variety,
+  })
+}
+
+// Returns the grower's stock, less what's planted here. It panics if that's more than there was.
+pub fn Model.stock_left(self, map: Model) -> Stock {
+  stock = try map.description.stock
+  wanted = map.wanted()
+  List.filled_by(stock.size, index => {
+    count = stock[index].count else return stock[index]
+    Supply { ..stock[index], count: count - @count_planted(map, wanted[index]) }
+  })
+}
+
+pub fn Model.order(self, map: Model) -> List<OrderLine> {
+  var order = List<OrderLine>()
+  for index, variety in map.wanted() {
+    left = if @stock_left(map) is some(stock) { stock[index].count } else { none }
+    order.push(OrderLine { variety, count: @count_planted(map, variety), left })
+  }
+
+  order.filter(line => line.count > 0)
 }
 
 // Whether a more wanted variety, with trees left, could take a new pollinizer's spot, and leave no

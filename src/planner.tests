@@ -80,11 +80,7 @@ test "an orchard with no cropping trees needs nothing" {
 
 type LowEffort = Effort where it <= 2
 
-test "a plan is truthful, loses no ground, and needs each of its new pollinizers" (
-  seed: u32,
-  effort: LowEffort,
-) {
-  description = random_description(seed, 6, 7)
+fn expect_sound_plan(description: Description, effort: Effort) {
   result = plan(Orchard.new(description), effort)
   before = Model.new(description)
   after = Model.new(result.layout.describe())
@@ -96,6 +92,22 @@ test "a plan is truthful, loses no ground, and needs each of its new pollinizers
     expect before.trees[index].is_cropping and not tree.is_cropping
     expect after.count_dependents(before, [index]) > 0
   }
+
+  expect result.plantings == after.plantings(before)
+  expect result.order == after.order(before)
+  expect result.order.sum(line => line.count) == result.plantings.size
+  expect after.description.stock == after.stock_left(before)
+}
+
+test "a plan is truthful, loses no ground, and needs each of its new pollinizers" (
+  seed: u32,
+  effort: LowEffort,
+) {
+  expect_sound_plan(random_description(seed, 6, 7), effort)
+}
+
+test "so is one from a stock, which it keeps to" (seed: u32, effort: LowEffort) {
+  expect_sound_plan(random_stocked_description(seed, 6, 7), effort)
 }
 
 test "of two trees that need the same spot, one is reported" {
@@ -194,9 +206,10 @@ test "no variety is planted where a more wanted one would do as well" (
   seed: u32,
   effort: LowEffort,
 ) {
-  description = random_description(seed, 4, 4)
-  after = Model.new(plan(Orchard.new(description), effort).layout.describe())
-  expect not after.overlooks_preference(Model.new(description))
+  for description in [random_description(seed, 4, 4), random_stocked_description(seed, 4, 4)] {
+    after = Model.new(plan(Orchard.new(description), effort).layout.describe())
+    expect not after.overlooks_preference(Model.new(description))
+  }
 }
 
 test "short stock goes where it leaves the fewest trees unserved" {
@@ -227,6 +240,26 @@ test "so it does in a large orchard, where that takes a chain of swaps" {
   result = plan(with_stock(orchard, "A:{needs[0]} B:{needs[1]} C:{needs[2]}"), 0)
   expect result.survey.is_full()
   expect result.plantings.size == unlimited.size
+}
+
+// A is the only donor for H. It also saves spots among the Gs and Fs, which need a B and a C.
+test "a scarce variety serves the trees that have no other, before it saves spots" {
+  rows: List<Text> = List.filled(8, "G F G F G F G F G F . . H H H . . H H H")
+  orchard = Orchard.new(Description {
+    ..orchard_of("A>G A>F A>H B>G C>F", rows).describe(),
+    max_distance: 2,
+  })
+
+  needed = plan(orchard, 0).plantings.count(planting => planting.at.column > 10)
+  result = plan(with_stock(orchard, "A:{needed} B C"), 0)
+  expect result.survey.unserved.all(entry => entry.tree.column < 10)
+  expect plan(with_stock(orchard, "A:{needed} B C"), 5).survey.is_full()
+}
+
+// A pollinizer accounts for at most 13 spots, so these reach no tree twice.
+test "short stock in a large block serves as many trees as it could" {
+  orchard = with_stock(apple_orchard(List.filled(40, "G ".repeat(40)), 2), "Crab:70")
+  expect plan(orchard, 5).survey.served.size == 70 * 12
 }
 
 test "a stock that's ample gives the same layout as an unlimited one" (
