@@ -35,6 +35,15 @@ pub spec fn is_before(at: Position, row: Int, column: Int) -> Bool {
   at.row < row or (at.row == row and at.column < column)
 }
 
+// They're in the map's order with none twice, and all before this spot.
+pub spec fn is_in_order(spots: [Position], row: Int, column: Int) -> Bool {
+  every later in 0..spots.size {
+    is_before(spots[later], row, column) and every earlier in 0..later {
+      is_before(spots[earlier], spots[later].row, spots[later].column)
+    }
+  }
+}
+
 pub spec fn Window.has(self, at: Position) -> Bool {
   @first_row <= at.row < @end_row and @first_column <= at.column < @end_column
 }

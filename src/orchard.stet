@@ -1,7 +1,7 @@
 // An orchard: its grid, its varieties, its stock and what stands on each spot.
 import json { Json }
 import ./grid { Distance, Grid, Position }
-import ./stock { Count, Stock, Supply, change_count, trees_left }
+import ./stock { Count, Stock, Supply, change_count, is_lowered, lists, trees_left }
 import ./varieties { Days, Variety, can_pollinate, find_mismatch }
 
 // An orchard as a grower gives it, before it's been checked.
@@ -305,8 +305,27 @@ pub fn Orchard.has_in_stock(self, variety: VarietyId) -> Bool {
   @trees_left(variety) != 0
 }
 
+// The stock has an entry for the variety, or there's no stock.
+pub spec fn Orchard.is_listed(self, variety: Int) -> Bool {
+  if not 0 <= variety < @varieties.size { return false }
+  supplies = @stock else return true
+  lists(supplies, @varieties[variety].name)
+}
+
 // Returns the varieties that the stock lists, even with none left, and the most wanted first.
 pub fn Orchard.wanted_varieties(self) -> List<VarietyId> {
+  claim every id in result { id < @varieties.size }
+  claim if @stock is some(supplies) {
+    result.size == supplies.size
+      and every rank in 0..result.size { @varieties[result[rank]].name == supplies[rank].variety }
+  } else {
+    result.size == @varieties.size and every rank in 0..result.size { result[rank] == rank }
+  }
+
+  claim every id in 0..@varieties.size {
+    if @is_listed(id) { result.has(id) }
+  }
+
   supplies = @stock else return List.filled_by(@varieties.size, id => id)
   supplies.map(supply => {
     @varieties.find_where(variety => variety.name == supply.variety)
@@ -330,11 +349,45 @@ spec fn is_kept_or_given_up(before: Spot, after: Spot) -> Bool {
   after == before or (before is :crop(_) and after is :pollinizer(_))
 }
 
+pub spec fn count_in_row(row: [Spot], variety: Int) -> Int {
+  row.count(spot => spot is :pollinizer(id) and id == variety)
+}
+
+pub spec fn count_pollinizers(rows: [List<Spot>], variety: Int) -> Int {
+  rows.sum(row => count_in_row(row, variety))
+}
+
+// How many more pollinizers of the variety there are than in `earlier`.
+pub spec fn Orchard.count_new(self, earlier: Orchard, variety: Int) -> Int {
+  count_pollinizers(@rows, variety) - count_pollinizers(earlier.rows, variety)
+}
+
+spec fn Orchard.plants_only_from(self, supplies: [Supply], earlier: Orchard) -> Bool {
+  every at: Position {
+    if @grid.has(at)
+        and earlier.grid.has(at)
+        and earlier.rows[at.row][at.column] is :crop(_)
+        and @rows[at.row][at.column] is :pollinizer(id) {
+      lists(supplies, @varieties[id].name)
+    }
+  }
+}
+
+// The stock is that of `earlier`, less a tree for each new pollinizer.
+pub spec fn Orchard.draws_on_stock_of(self, earlier: Orchard) -> Bool {
+  before = earlier.stock else return @stock is none
+  @plants_only_from(before, earlier)
+    and @stock is some(after)
+    and every id in 0..earlier.varieties.size {
+      is_lowered(before, after, earlier.varieties[id].name, @count_new(earlier, id))
+    }
+}
+
 // Takes a pollinizer from stock, and puts it in place of a cropping tree.
 pub fn Orchard.give_up(edit self, at: Position, pollinizer: VarietyId) {
   require pollinizer < @varieties.size
   proved require @grid.has(at) and @rows[at.row][at.column] is :crop(_)
-  require @has_in_stock(pollinizer)
+  proved require @has_in_stock(pollinizer)
 
   @rows[at.row][at.column] = :pollinizer(pollinizer)
   change_count(edit @stock, @varieties[pollinizer].name, -1)
@@ -343,7 +396,8 @@ pub fn Orchard.give_up(edit self, at: Position, pollinizer: VarietyId) {
 // Puts back what `earlier` has on the spot, and returns any new pollinizer there to stock.
 pub fn Orchard.give_back(edit self, at: Position, earlier: Orchard) {
   proved require @grid.has(at) and @only_gives_up_crops_of(earlier)
-  claim @only_gives_up_crops_of(earlier)
+  proved require @draws_on_stock_of(earlier)
+  claim @only_gives_up_crops_of(earlier) and @draws_on_stock_of(earlier)
 
   if @spot(at) is :pollinizer(variety) and earlier.spot(at) is :crop(_) {
     change_count(edit @stock, @varieties[variety].name, 1)
@@ -383,6 +437,10 @@ pub fn Orchard.donors_for(self, receiver: VarietyId) -> List<VarietyId> {
 // Whether some variety that suits `receiver` has a tree left in stock.
 pub fn Orchard.has_donor_in_stock(self, receiver: VarietyId) -> Bool {
   require receiver < @varieties.size
+  claim result == any donor in 0..@varieties.size {
+    can_pollinate(@varieties[donor], @varieties[receiver], @min_shared_days)
+      and @trees_left(donor) != 0
+  }
 
   @donors_for(receiver).any(donor => @has_in_stock(donor))
 }
@@ -404,6 +462,8 @@ pub fn Orchard.word_for(self, spot: Spot) -> Text {
 
 // Returns a Description from which `Orchard.new` makes this orchard again.
 pub fn Orchard.describe(self) -> Description {
+  claim result.stock == @stock
+
   Description {
     row_spacing: @grid.row_spacing,
     tree_spacing: @grid.tree_spacing,

@@ -1,6 +1,6 @@
 // What to buy for a layout, and where the crew plants it.
-import ./grid { Position }
-import ./orchard { Orchard, VarietyId }
+import ./grid { Position, is_before, is_in_order }
+import ./orchard { Orchard, VarietyId, count_in_row, count_pollinizers }
 import ./stock { Count }
 
 // A new pollinizer, and the crop whose spot it takes.
@@ -9,11 +9,105 @@ pub data Planting { at: Position, variety: VarietyId, replaces: VarietyId }
 // `left` is what the stock has afterwards, or none if the variety is unlimited.
 pub data OrderLine { variety: VarietyId, count: Int, left: Count? }
 
+spec fn Planting.is_true_of(self, layout: Orchard, map: Orchard) -> Bool {
+  layout.grid.has(@at)
+    and map.grid.has(@at)
+    and map.rows[@at.row][@at.column] == :crop(@replaces)
+    and layout.rows[@at.row][@at.column] == :pollinizer(@variety)
+}
+
+spec fn is_changed(layout: Orchard, map: Orchard, at: Position) -> Bool {
+  layout.grid.has(at)
+    and map.grid.has(at)
+    and layout.rows[at.row][at.column] != map.rows[at.row][at.column]
+}
+
+// The plantings are the changes before this spot, once each and in the map's order.
+spec fn lists_changes_up_to(
+  plantings: [Planting],
+  layout: Orchard,
+  map: Orchard,
+  row: Int,
+  column: Int,
+) -> Bool {
+  (every planting in plantings { planting.is_true_of(layout, map) })
+    and is_in_order(plantings.map(planting => planting.at), row, column)
+    and every at: Position {
+      if is_changed(layout, map, at) and is_before(at, row, column) {
+        plantings.any(planting => planting.at == at)
+      }
+    }
+}
+
+spec fn count_of(plantings: [Planting], variety: Int) -> Int {
+  plantings.count(planting => planting.variety == variety)
+}
+
+pub spec fn lists_every_change(plantings: [Planting], layout: Orchard, map: Orchard) -> Bool {
+  lists_changes_up_to(plantings, layout, map, map.grid.row_count, 0)
+    and every id in 0..map.varieties.size { count_of(plantings, id) == layout.count_new(map, id) }
+}
+
+spec fn is_more_wanted(orchard: Orchard, first: Int, second: Int) -> Bool {
+  0 <= first < orchard.varieties.size
+    and 0 <= second < orchard.varieties.size
+    and if orchard.stock is some(supplies) {
+      any later in 0..supplies.size {
+        supplies[later].variety == orchard.varieties[second].name
+          and any earlier in 0..later { supplies[earlier].variety == orchard.varieties[first].name }
+      }
+    } else {
+      first < second
+    }
+}
+
+spec fn is_by_preference(order: [OrderLine], orchard: Orchard) -> Bool {
+  every later in 0..order.size {
+    every earlier in 0..later {
+      is_more_wanted(orchard, order[earlier].variety, order[later].variety)
+    }
+  }
+}
+
+spec fn OrderLine.is_true_of(self, layout: Orchard, plantings: [Planting]) -> Bool {
+  @variety < layout.varieties.size
+    and @count > 0
+    and @count == count_of(plantings, @variety)
+    and @left == layout.trees_left(@variety)
+}
+
+// There's one line for each variety that's planted, with the most wanted first.
+pub spec fn orders_every_planting(
+  order: [OrderLine],
+  plantings: [Planting],
+  layout: Orchard,
+) -> Bool {
+  (every line in order { line.is_true_of(layout, plantings) })
+    and (every planting in plantings { order.any(line => line.variety == planting.variety) })
+    and is_by_preference(order, layout)
+}
+
 // Returns the pollinizers that `layout` has and the grower's map hasn't, in the map's order.
 pub fn list_plantings(layout: Orchard, map: Orchard) -> List<Planting> {
+  proved require layout.only_gives_up_crops_of(map)
+  claim lists_every_change(result, layout, map)
+
   var plantings = List<Planting>()
   for row in 0..map.grid.row_count {
+    invariant every id: Int {
+      count_of(plantings, id)
+        == count_pollinizers(layout.rows[..row], id) - count_pollinizers(map.rows[..row], id)
+    }
+
+    spec earlier = plantings
     for column in 0..map.grid.column_count {
+      invariant lists_changes_up_to(plantings, layout, map, row, column)
+      invariant every id: Int {
+        count_of(plantings, id) - count_of(earlier, id)
+          == count_in_row(layout.rows[row][..column], id)
+            - count_in_row(map.rows[row][..column], id)
+      }
+
       at = Position { row, column }
       if map.spot(at) is :crop(replaces) and layout.spot(at) is :pollinizer(variety) {
         plantings.push(Planting { at, variety, replaces })
@@ -26,8 +120,24 @@ pub fn list_plantings(layout: Orchard, map: Orchard) -> List<Planting> {
 
 // Returns a line for each variety that's planted, with the most wanted first.
 pub fn list_order(layout: Orchard, plantings: [Planting]) -> List<OrderLine> {
+  proved require every planting in plantings { layout.is_listed(planting.variety) }
+  claim orders_every_planting(result, plantings, layout)
+
+  wanted = layout.wanted_varieties()
+  prove every planting in plantings { wanted.has(planting.variety) }
   var order = List<OrderLine>()
-  for variety in layout.wanted_varieties() {
+  for rank, variety in wanted {
+    invariant every line in order { wanted[..rank].has(line.variety) }
+    invariant every planting in plantings {
+      if wanted[..rank].has(planting.variety) {
+        order.any(line => line.variety == planting.variety)
+      }
+    }
+
+    invariant every line in order { line.is_true_of(layout, plantings) }
+    invariant is_by_preference(order, layout)
+
+    prove every id in wanted[..rank] { is_more_wanted(layout, id, variety) }
     count = plantings.count(planting => planting.variety == variety)
     if count > 0 {
       order.push(OrderLine { variety, count, left: layout.trees_left(variety) })
@@ -35,4 +145,23 @@ pub fn list_order(layout: Orchard, plantings: [Planting]) -> List<OrderLine> {
   }
 
   order
+}
+
+// A grower is never sent for more trees than the nursery has, or for a variety that was left out.
+pub proof fn no_order_exceeds_the_stock(
+  layout: Orchard,
+  map: Orchard,
+  plantings: [Planting],
+  order: [OrderLine],
+  line: OrderLine,
+) {
+  require layout.only_gives_up_crops_of(map), layout.draws_on_stock_of(map)
+  require lists_every_change(plantings, layout, map)
+  require orders_every_planting(order, plantings, layout), order.has(line)
+  claim if map.stock is some(supplies) {
+    any supply in supplies {
+      supply.variety == map.varieties[line.variety].name
+        and (supply.count is none or (supply.count is some(count) and line.count <= count))
+    }
+  }
 }

@@ -2,7 +2,9 @@
 // donors in a plan come from the same check that an existing orchard gets.
 import random
 import ./orchard { Orchard, VarietyId }
-import ./order { OrderLine, Planting, list_order, list_plantings }
+import ./order {
+  OrderLine, Planting, list_order, list_plantings, lists_every_change, orders_every_planting,
+}
 import ./proposals { adopt, needs_every_change }
 import ./search/draft { Draft }
 import ./search/greedy { fill_gaps, visits_per_move }
@@ -39,6 +41,9 @@ pub fn plan(orchard: Orchard, effort: Effort = default_effort) -> Plan {
   claim result.survey.is_true_of(result.layout)
   claim result.layout.only_gives_up_crops_of(orchard)
   claim needs_every_change(result.layout, orchard)
+  claim result.layout.draws_on_stock_of(orchard)
+  claim lists_every_change(result.plantings, result.layout, orchard)
+  claim orders_every_planting(result.order, result.plantings, result.layout)
 
   site = Site.new(orchard)
   pollinizers = search(site, effort)

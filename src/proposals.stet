@@ -26,12 +26,14 @@ pub spec fn needs_every_change(layout: Orchard, map: Orchard) -> Bool {
 // `propose` is asked about each cropping spot, and about no other. What it proposes is passed
 // over once the variety has run out.
 pub fn adopt(map: Orchard, propose: fn(Position) -> VarietyId?) -> Orchard {
-  claim result.only_gives_up_crops_of(map)
+  claim result.only_gives_up_crops_of(map) and result.draws_on_stock_of(map)
   claim needs_every_change(result, map)
 
   var layout = map
   for row in 0..map.grid.row_count {
     for column in 0..map.grid.column_count {
+      invariant layout.only_gives_up_crops_of(map) and layout.draws_on_stock_of(map)
+
       at = Position { row, column }
       if layout.spot(at) is :crop(_) and propose(at) is some(variety) {
         if layout.has_in_stock(variety) { layout.give_up(at, variety) }
@@ -45,8 +47,9 @@ pub fn adopt(map: Orchard, propose: fn(Position) -> VarietyId?) -> Orchard {
 
 // The search drops needless pollinizers itself, so this normally takes one pass and finds none.
 fn give_back_needless(edit layout: Orchard, map: Orchard) {
-  proved require layout.only_gives_up_crops_of(map)
-  claim layout.only_gives_up_crops_of(map) and needs_every_change(layout, map)
+  proved require layout.only_gives_up_crops_of(map) and layout.draws_on_stock_of(map)
+  claim layout.only_gives_up_crops_of(map) and layout.draws_on_stock_of(map)
+  claim needs_every_change(layout, map)
   claim if needs_every_change(old layout, map) { layout == old layout }
 
   while find_needless(layout, map) is some(at) { layout.give_back(at, map) }

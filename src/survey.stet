@@ -1,5 +1,5 @@
 // Checks a layout: names a donor for each cropping tree, or says why it has none.
-import ./grid { Grid, Position, is_before }
+import ./grid { Grid, Position, is_before, is_in_order }
 import ./orchard { Orchard, VarietyId }
 import ./reasons { Reason, explain }
 import ./varieties { can_pollinate }
@@ -71,14 +71,6 @@ spec fn Survey.is_true_up_to(self, orchard: Orchard, row: Int, column: Int) -> B
 spec fn Survey.is_in_order_up_to(self, row: Int, column: Int) -> Bool {
   is_in_order(@served.map(entry => entry.tree), row, column)
     and is_in_order(@unserved.map(entry => entry.tree), row, column)
-}
-
-spec fn is_in_order(trees: [Position], row: Int, column: Int) -> Bool {
-  every later in 0..trees.size {
-    is_before(trees[later], row, column) and every earlier in 0..later {
-      is_before(trees[earlier], trees[later].row, trees[later].column)
-    }
-  }
 }
 
 pub spec fn Survey.is_true_of(self, orchard: Orchard) -> Bool {
