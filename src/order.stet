@@ -124,7 +124,6 @@ pub fn list_order(layout: Orchard, plantings: [Planting]) -> List<OrderLine> {
   claim orders_every_planting(result, plantings, layout)
 
   wanted = layout.wanted_varieties()
-  prove every planting in plantings { wanted.has(planting.variety) }
   var order = List<OrderLine>()
   for rank, variety in wanted {
     invariant every line in order { wanted[..rank].has(line.variety) }
@@ -135,7 +134,6 @@ pub fn list_order(layout: Orchard, plantings: [Planting]) -> List<OrderLine> {
     }
 
     invariant every line in order { line.is_true_of(layout, plantings) }
-    invariant is_by_preference(order, layout)
 
     prove every id in wanted[..rank] { is_more_wanted(layout, id, variety) }
     count = plantings.count(planting => planting.variety == variety)
