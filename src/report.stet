@@ -17,13 +17,14 @@ fn describe_with(
   order: [OrderLine],
   plantings: [Planting],
 ) -> Text {
+  in_stock = donors_in_stock(orchard)
   sections = [
     section("Donors", survey.served.map(entry => served_line(orchard, entry))),
     "Layout (* pollinizer, . unusable, ! unserved)\n{draw_map(orchard, survey)}",
     count_varieties(orchard),
     section("Order", order.map(line => order_line(orchard, line))),
     section("Planting", plantings.map(planting => planting_line(orchard, planting))),
-    section("Unserved", survey.unserved.map(entry => unserved_line(orchard, entry))),
+    section("Unserved", survey.unserved.map(entry => unserved_line(orchard, entry, in_stock))),
     summarize(orchard, survey),
   ]
 
@@ -35,7 +36,12 @@ fn describe_with(
 pub fn describe_plan(plan: Plan) -> Text {
   var text = describe_with(plan.layout, plan.survey, plan.order, plan.plantings)
   if not plan.survey.is_full() { text.add("No full layout was found.\n") }
-  if plan.survey.unserved.any(entry => lacks_only_a_spot(plan.layout, entry)) {
+  in_stock = donors_in_stock(plan.layout)
+  lacks_a_spot = plan.survey.unserved.any(entry => {
+    entry.reason is :no_donor_in_reach(_) and in_stock[variety_at(plan.layout, entry.tree)]
+  })
+
+  if lacks_a_spot {
     text.add(
       "Where a donor is missing, the search found no spot in reach that could be spared for it.\n"
     )
@@ -44,9 +50,9 @@ pub fn describe_plan(plan: Plan) -> Text {
   text
 }
 
-fn lacks_only_a_spot(orchard: Orchard, entry: Unserved) -> Bool {
-  entry.reason is :no_donor_in_reach(_)
-    and orchard.has_donor_in_stock(variety_at(orchard, entry.tree))
+// Says for each variety whether one that suits it has a tree left.
+fn donors_in_stock(orchard: Orchard) -> List<Bool> {
+  List.filled_by(orchard.varieties.size, receiver => orchard.has_donor_in_stock(receiver))
 }
 
 fn section(title: Str, lines: [Text]) -> Text {
@@ -83,12 +89,17 @@ fn planting_line(orchard: Orchard, planting: Planting) -> Text {
   "Row {planting.at.row + 1}, spot {planting.at.column + 1}: {pollinizer} in place of {crop}"
 }
 
-fn unserved_line(orchard: Orchard, entry: Unserved) -> Text {
+fn unserved_line(orchard: Orchard, entry: Unserved, in_stock: [Bool]) -> Text {
   receiver = variety_at(orchard, entry.tree)
-  "{name_tree(orchard, entry.tree)}: {word_reason(orchard, receiver, entry.reason)}"
+  "{name_tree(orchard, entry.tree)}: {word_reason(orchard, receiver, entry.reason, in_stock[receiver])}"
 }
 
-fn word_reason(orchard: Orchard, receiver: VarietyId, reason: Reason) -> Text {
+fn word_reason(
+  orchard: Orchard,
+  receiver: VarietyId,
+  reason: Reason,
+  has_donor_in_stock: Bool,
+) -> Text {
   match reason {
     :no_suitable_variety(rejections) if rejections.is_empty() =>
       "no variety is listed as fertilizing it."
@@ -98,11 +109,7 @@ fn word_reason(orchard: Orchard, receiver: VarietyId, reason: Reason) -> Text {
     :no_donor_in_reach(rejections) => {
       wanted = orchard.donors_for(receiver).map(id => orchard.varieties[id].name).join(" or ")
       text = "there is no {wanted} in reach, and {word_rejections(orchard, rejections)}."
-      if orchard.has_donor_in_stock(receiver) {
-        text
-      } else {
-        text + " None that suits it is left in stock."
-      }
+      if has_donor_in_stock { text } else { text + " None that suits it is left in stock." }
     }
   }
 }
