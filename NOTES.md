@@ -4,6 +4,10 @@
 - **Does a more wanted variety "do as well", if it would leave another pollinizer with no work?**
   For now it doesn't, where that pollinizer's crop would then be unserved. Rule 6 would give the
   spot back, and so the preference would have left one more tree unserved.
+- **Should a tree whose donors are out of stock be given up, to leave fewer unserved?** For now it
+  may be, since what suits a tree doesn't depend on stock. With a reach of two spots, and only the
+  Galas' donor in stock, `F G F G F` becomes `*C G F G *C`. `F G *C G F` would serve the same Galas
+  with one tree fewer to buy, but leaves two Fujis unserved and not one.
 
 ## Rules that must always hold
 1. The donor that's named for a tree is another tree that's close enough, can fertilize it, and
@@ -63,6 +67,7 @@
   different lengths, or an empty map. Names and codes are case-sensitive.
 - It's also refused for a bad count, or an unknown or repeated variety in its stock. A `null` for
   `stock` or for `count` is refused, and isn't taken for unlimited.
+- An order has commas in its number of trees, and none in what's left: `1,200 trees, 3800 left in stock`.
 - Reports count rows and spots from 1, and round distances up to a thousandth. The library counts from 0.
 - Other projects can't `stet add` the library, since this is a program and not a package. A caller
   has to be in this project, or have a copy of src/.

@@ -3,7 +3,7 @@
 A library, with a small command, that places pollen donor trees (pollinizers) in an orchard grid.
 It gives up few spots, and names a donor for each cropping tree. A donor has to be close enough,
 compatible, not sterile, and in bloom with the tree for long enough. If it finds no full layout, it
-says which trees are unserved and why.
+says which trees are unserved and why. It plans from the nursery's stock, and says what to order.
 
 ## The command
 
@@ -12,7 +12,8 @@ says which trees are unserved and why.
     out/pollinizer check out/planned.json
 
 `plan` turns some cropping spots into pollinizers, and `check` takes an orchard as it stands. Both
-print each tree's donor, a map, and any unserved trees. A file of `-` is standard input.
+print each tree's donor, a map, and any unserved trees. A plan that plants anything also prints what
+to order and where to plant it. A file of `-` is standard input.
 
     Gala at row 1, spot 1: Snowdrift at row 2, spot 2 (5.409 away, 9 days of shared bloom)
     ...
@@ -25,6 +26,13 @@ print each tree's donor, a map, and any unserved trees. A file of `-` is standar
     5   J  *G   J   J   J   J   J   J   J   J
     6   J   J   J   J   J  *G   J   J   .   .
     ...
+    Order
+    Gala: 3 trees
+    Snowdrift: 4 trees
+
+    Planting
+    Row 2, spot 2: Snowdrift in place of Gala
+    ...
     Pollinizers: 7 of 54 usable spots.
     Every cropping tree has a donor.
 
@@ -33,6 +41,7 @@ output was lost.
 
 A plan takes a few seconds for up to a million spots. A plan or a check takes longer if thousands of
 them are in one tree's reach: checking 100,000 that all reach each other takes most of a minute.
+Short stock makes a large plan about a quarter slower, and more if dozens of varieties all run out.
 `--effort 1000` searches ten times as long as the default of 100, and `--effort 0` takes the first
 layout that's found. The same input and effort always give the same plan.
 
@@ -46,9 +55,17 @@ It's JSON, as in [examples/apples.json](examples/apples.json).
 | `max_distance` | The farthest useful distance, in a straight line |
 | `min_shared_days` | The fewest days of shared bloom |
 | `varieties` | Each has a `name`, a one-word `code`, and a `bloom` with its `first` and `last` dates. `fertilizes` names the varieties that **its pollen** can fertilize. `"has_sterile_pollen": true` overrides that list |
+| `stock` | Optional. What the nursery can supply, most wanted first |
 | `map` | A line for each row, and a word for each spot: `G` is a cropping tree with the code G, `*G` is a pollinizer, and `.` is unusable |
 
 Use one unit for all three lengths. Each has at most three decimal places, and is at most 1,000,000.
+
+    "stock": [{"variety": "Snowdrift", "count": 40}, {"variety": "Gala"}]
+
+A `count` is a whole number, 0 or more, and without one the variety is unlimited. A variety that's
+left out can't be planted, so `[]` plants nothing. Without `stock`, every variety is unlimited, and
+wanted in the order of `varieties`. An order says what's left of each count, and `--out` saves that,
+so planning again never spends a tree twice.
 
 ## The library
 
@@ -58,21 +75,24 @@ The library is everything in src/ but main.stet, and it does no input or output.
 | Call | What it does |
 |-|-|
 | `orchard.Orchard.new(description)` | Makes an orchard from the fields above, or fails with a `Problem` |
-| `planner.plan(orchard)` | Returns a `Plan`, which has the new `layout` and its `survey` |
+| `planner.plan(orchard)` | Returns a `Plan`, which has the new `layout` with the stock that's left, its `survey`, the `order` and the `plantings` |
 | `survey.check(orchard)` | Returns a `Survey`: the `served` trees with their donors, and the `unserved` ones with reasons |
 | `orchard_file.decode`, `orchard_file.encode` | Read and write the JSON |
 | `report.describe`, `report.describe_plan` | Word what the command prints |
 
 The search, in src/search/, keeps the best of a greedy layout and some repeating patterns, and then
-reworks it a patch at a time. It only proposes pollinizers: src/proposals.stet plants them, and gives
-back any that no tree needs.
+reworks it a patch at a time. If that takes more than the stock has, it swaps and gives back the
+pollinizers that cost least, and reworks it again. Last, it puts in more wanted varieties where they
+do as well. It only proposes pollinizers: src/proposals.stet plants them while the stock lasts, and
+gives back any that no tree needs.
 
 ## What's proved, and what's tested
 
 Proved, for every call that returns:
-- `Orchard.new` refuses a description exactly when a name or a code is repeated, a pairing or the
-  map names no listed variety, or the map is empty or uneven. Otherwise the orchard has the grower's
-  own lengths, days and varieties, and each spot is what its word in the map says.
+- `Orchard.new` refuses a description exactly when a name, a code or a variety in stock is repeated,
+  a pairing, the stock or the map names no listed variety, or the map is empty or uneven. Otherwise
+  the orchard has the grower's own lengths, days, varieties and stock, and each spot is what its
+  word in the map says.
 - Each named donor is another tree within the farthest useful distance. Its variety is listed as
   fertilizing the tree's, in that direction, its pollen isn't sterile, and the two bloom together
   for long enough. It's the nearest such tree, and the first in the map's order if some tie.
@@ -80,7 +100,13 @@ Proved, for every call that returns:
   leaves none out.
 - A tree is listed as unserved only if no tree in that layout serves it. Its `Reason` is true. One
   that lists varieties names all that it should, each with what's really in the way.
-- A plan changes the orchard only by turning cropping spots into pollinizers.
+- A plan changes the orchard only by turning cropping spots into pollinizers, and lowering its stock.
+- A plan plants no more of a variety than the stock has, and none that's left out.
+- The layout's stock has the same entries in the same order, with each count lowered by just what
+  was planted. An unlimited entry stays unlimited, and an orchard with no stock gets none.
+- The plantings are exactly the spots that changed, in the map's order, each with its pollinizer and
+  the crop that it replaced. The order has one line for each variety that's planted, most wanted
+  first, with how many were planted and what's left.
 - Each new pollinizer is the only donor of some cropping tree, which the crop that it replaced
   wouldn't have served.
 
@@ -94,13 +120,18 @@ Only tested:
 - The search does well. It matches an exhaustive search on some 300 orchards of up to six spots, and
   reaches or comes close to the known minimum on plain blocks. It can still give up more crops or
   spots than needed, or miss a full layout that exists.
+- Short stock goes where it leaves the fewest trees unserved, and a scarce variety where no other
+  will do. That matches an exhaustive search on 200 orchards of up to six spots, and is tried on a
+  few large ones. Here too the search can miss the best layout.
+- No variety is planted where a more wanted one, with trees left, would do as well on that spot.
 - A plan leaves no more trees unserved than there were before, though they may be other trees.
 - No group of new pollinizers only stands in for each other's crops, as when two unserved trees
   trade places. On small orchards, every group is tried. The search gives up after 64 steps from
   each pollinizer, so it could miss a long or tangled group.
 - Which `Problem` a bad description gets.
-- Reading and writing the JSON, the report's words, the exit codes, and that `--out` doesn't
-  overwrite the input.
+- Reading and writing the JSON, including the saved stock and the refusal of a bad count.
+- The report's words, the exit codes, and that `--out` doesn't overwrite the input.
 
 The tests also compare surveys and plans with a slow model on random orchards, and test/needed.sh
-audits plans of up to 40,000 spots at the default effort.
+audits plans of up to 40,000 spots at the default effort. test/stock.sh audits the order, the
+planting list and the saved stock for 100,000.
