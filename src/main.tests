@@ -440,3 +440,106 @@ test "an empty stock plants nothing, and is saved empty" with scenarios {
     expect (read_file("planned") else panic("it was saved")).contains(`"stock": [],`)
   })
 }
+
+// Manchurian suits Gravenstein, but only Snowdrift blooms late enough for Rome. The trees in a row
+// are 3 apart.
+fn with_late_romes(row_spacing: Int, max_distance: Int, stock: Str, map: Str, scene: fn()) {
+  varieties = [
+    variety_json("Gravenstein", 5, 13, `[], "has_sterile_pollen": true`),
+    variety_json("Rome", 20, 29, `["Gravenstein"]`),
+    variety_json("Manchurian", 4, 14, `["Gravenstein", "Rome"]`),
+    variety_json("Snowdrift", 18, 29, `["Gravenstein", "Rome"]`),
+  ]
+
+  var source = `{"tree_spacing": 3, "min_shared_days": 3, "stock": ` + stock
+  source.add(`, "row_spacing": ` + "{row_spacing}" + `, "max_distance": ` + "{max_distance}")
+  source.add(`, "varieties": [` + varieties.join(", ") + `], "map": ` + map + "}")
+  scenarios.run(main, autostart: false, files: [("in", source[..])], scene)
+}
+
+test "one tree is ordered where two would serve no more" with scenarios {
+  with_late_romes(3, 6, `[{"variety": "Manchurian"}]`, `["R G R G R"]`, () => {
+    report = """
+      Donors
+      Gravenstein at row 1, spot 2: Manchurian at row 1, spot 3 (3 away, 9 days of shared bloom)
+      Gravenstein at row 1, spot 4: Manchurian at row 1, spot 3 (3 away, 9 days of shared bloom)
+
+      Layout (* pollinizer, . unusable, ! unserved)
+          1   2   3   4   5
+      1  !R   G  *M   G  !R
+
+      Variety      Code  Cropping  Pollinizers
+      Gravenstein  G            2            0
+      Rome         R            2            0
+      Manchurian   M            0            1
+      Snowdrift    S            0            0
+
+      Order
+      Manchurian: 1 tree
+
+      Planting
+      Row 1, spot 3: Manchurian in place of Rome
+
+      Unserved
+      Rome at row 1, spot 1: there is no Snowdrift in reach, and Gravenstein can't fertilize it; Manchurian shares 0 of the 3 days of bloom needed. None that suits it is left in stock.
+      Rome at row 1, spot 5: there is no Snowdrift in reach, and Gravenstein can't fertilize it; Manchurian shares 0 of the 3 days of bloom needed. None that suits it is left in stock.
+
+      Pollinizers: 1 of 5 usable spots.
+      Unserved: 2 of 4 cropping trees.
+      No full layout was found.
+
+      """
+    expect run_command("plan in") == CommandResult { exit_code: 1, stdout: report }
+  })
+}
+
+test "planning again from short stock orders nothing more" with scenarios {
+  stock = `[{"variety":"Snowdrift","count":0},{"variety":"Manchurian","count":5}]`
+  with_late_romes(4, 5, stock, `["G G G", "R R R", "G G G"]`, () => {
+    report = """
+      Donors
+      Gravenstein at row 1, spot 1: Manchurian at row 2, spot 2 (5 away, 9 days of shared bloom)
+      Gravenstein at row 1, spot 2: Manchurian at row 2, spot 2 (4 away, 9 days of shared bloom)
+      Gravenstein at row 1, spot 3: Manchurian at row 2, spot 2 (5 away, 9 days of shared bloom)
+      Gravenstein at row 3, spot 1: Manchurian at row 2, spot 2 (5 away, 9 days of shared bloom)
+      Gravenstein at row 3, spot 2: Manchurian at row 2, spot 2 (4 away, 9 days of shared bloom)
+      Gravenstein at row 3, spot 3: Manchurian at row 2, spot 2 (5 away, 9 days of shared bloom)
+
+      Layout (* pollinizer, . unusable, ! unserved)
+          1   2   3
+      1   G   G   G
+      2  !R  *M  !R
+      3   G   G   G
+
+      Variety      Code  Cropping  Pollinizers
+      Gravenstein  G            6            0
+      Rome         R            2            0
+      Manchurian   M            0            1
+      Snowdrift    S            0            0
+
+      Order
+      Manchurian: 1 tree, 4 left in stock
+
+      Planting
+      Row 2, spot 2: Manchurian in place of Rome
+
+      Unserved
+      Rome at row 2, spot 1: there is no Snowdrift in reach, and Gravenstein can't fertilize it; Manchurian shares 0 of the 3 days of bloom needed. None that suits it is left in stock.
+      Rome at row 2, spot 3: there is no Snowdrift in reach, and Gravenstein can't fertilize it; Manchurian shares 0 of the 3 days of bloom needed. None that suits it is left in stock.
+
+      Pollinizers: 1 of 9 usable spots.
+      Unserved: 2 of 8 cropping trees.
+      No full layout was found.
+
+      """
+    expect run_command("plan in --out planned") == CommandResult { exit_code: 1, stdout: report }
+    saved = (read_file("planned") else panic("it was saved")).words().list().join("")
+    expect saved.contains(`"stock":` + stock.replace(":5", ":4") + ",")
+    expect saved.contains(`"map":["GGG","R*MR","GGG"]`)
+
+    order = "Order\nManchurian: 1 tree, 4 left in stock\n\n"
+    planting = "Planting\nRow 2, spot 2: Manchurian in place of Rome\n\n"
+    expect run_command("plan planned")
+      == CommandResult { exit_code: 1, stdout: report.replace(order + planting, "") }
+  })
+}

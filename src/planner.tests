@@ -280,3 +280,45 @@ test "a spot goes back to its crop, if the pollinizers that took over its work a
   expect Model.new(orchard.describe()).count_unserved_with_hope() == 28
   expect Model.new(result.layout.describe()).count_unserved_with_hope() == 25
 }
+
+// M suits only the Gs, and S suits both crops.
+fn planned_row(stock: Str, row: Str, max_distance: Distance) -> Text {
+  description = orchard_of("M>G S>G S>R", [row]).describe()
+  planned_from(stock, Orchard.new(Description { ..description, max_distance }))
+}
+
+test "short stock isn't spent on being rid of trees that it can't serve" {
+  expect planned_row("M", "R G R G R", 2) == "R G *M G R"
+  expect planned_row("M:10", "G G G G G R R", 2) == "G G *M G G R R"
+  expect planned_row("M", "*S R G R R", 1) == "*S R G *M R"
+}
+
+test "nor is it when a count runs out part way" {
+  expect planned_row("S:1 M", "R G R G R . . R R R R R", 2) == "R G *M G R . . R R *S R R"
+}
+
+test "short stock still takes another tree, if that serves one more" {
+  expect planned_row("M", "R G G G R . R R", 2) == "*M G G G *M . R R"
+}
+
+test "a tree that the stock can serve is served, even if that adds no crop" {
+  expect planned_row("M:3", "G G R G . R R", 1) == "G *M *M G . R R"
+}
+
+// The crops take turns by row, or along each row.
+fn mixed_block(rows: [Text]) -> Orchard {
+  Orchard.new(Description {
+    ..orchard_of("M>G S>G S>R", List.filled_by(12, row => rows[row % rows.size])).describe(),
+    row_spacing: 5,
+    tree_spacing: 3,
+    max_distance: 15,
+  })
+}
+
+test "a mixed block gets just the pollinizers that one of its crops needs" {
+  block =
+    mixed_block(each(["G ".repeat(30), "R ".repeat(30)], ["G R ".repeat(15), "G R ".repeat(15)]))
+  result = plan(with_stock(block, "M"), 5)
+  expect result.survey.served.size == 180
+  expect result.plantings.size <= 12
+}
