@@ -9,6 +9,7 @@ import ./varieties { Mismatch }
 
 pub data Tree { at: Position, variety: Size, is_cropping: Bool }
 pub data Model { description: Description, trees: List<Tree> }
+pub type Aims = enough_stock | short_stock
 
 pub fn Model.new(description: Description) -> Model {
   var trees = List<Tree>()
@@ -173,37 +174,110 @@ pub fn Model.overlooks_preference(self, map: Model) -> Bool {
       if not @has_left(map, variety) { continue }
       var changed = copy self
       changed.trees[index].variety = variety
-      if changed.rank(map) <= @rank(map) and not changed.has_needless_group(map) { return true }
+      if changed.rank(map, :enough_stock) <= @rank(map, :enough_stock)
+          and not changed.has_needless_group(map) {
+        return true
+      }
     }
   }
 
   false
 }
 
-// Lower is better: the fewest unserved trees that some variety suits, then the most served trees,
-// and then the fewest new pollinizers.
-pub fn Model.rank(self, map: Model) -> (Int, Int, Int) {
-  (@count_unserved_with_hope(), -@survey().served.size, @changes_from(map).size)
+// Returns each layout that one more tree from stock would make, on a spot that the grower had a
+// crop on. Each comes with that spot's index.
+fn Model.next_plantings(self, map: Model) -> List<(Size, Model)> {
+  var layouts = List<(Size, Model)>()
+  for index, tree in map.trees {
+    for variety in map.wanted() {
+      if tree.is_cropping and @has_left(map, variety) {
+        layouts.push((index, @with_pollinizer(index, variety)))
+      }
+    }
+  }
+
+  layouts
+}
+
+fn Model.with_pollinizer(self, index: Size, variety: Size) -> Model {
+  var changed = copy self
+  changed.trees[index] = Tree { at: @trees[index].at, variety, is_cropping: false }
+  changed
+}
+
+fn Model.count_served(self) -> Int {
+  @trees.count(tree => tree.is_cropping and not @donors(tree).is_empty())
+}
+
+// Whether a tree that's left in stock could be planted, with no needless pollinizers, so that more
+// of the trees on other spots are served.
+pub fn Model.could_serve_more(self, map: Model) -> Bool {
+  served = @count_served()
+  @next_plantings(map).any(((index, changed)) => {
+    was_served = @trees[index].is_cropping and not @donors(@trees[index]).is_empty()
+    changed.count_served() > served - Int(was_served) and not changed.has_needless_group(map)
+  })
+}
+
+// Whether the stock has no donor at all for some tree in the grower's map that's unserved, and
+// that would be served if any one tree could be planted.
+pub fn Model.lacks_a_donor_outright(self) -> Bool {
+  unlimited = @without_stock()
+  unserved = @count_unserved_with_hope()
+  helpful = unlimited.next_plantings(unlimited)
+    .filter(((_, changed)) => changed.count_unserved_with_hope() < unserved)
+  @trees.any(tree => {
+    tree.is_cropping
+      and @donors(tree).is_empty()
+      and @wanted().all(id => not @has_left(self, id) or @mismatch(id, tree.variety) is not none)
+      and helpful.any(((_, changed)) => not changed.donors(tree).is_empty())
+  })
+}
+
+fn Model.without_stock(self) -> Model { Model.new(Description { ..@description, stock: none }) }
+
+// Works out which aims the grower's map and stock call for, by trying every layout.
+pub fn Model.aims(self) -> Aims {
+  if @description.stock is none { return :enough_stock }
+  is_short = @lacks_a_donor_outright()
+    or @best_possible(:enough_stock).0 > @without_stock().best_possible(:enough_stock).0
+  if is_short { :short_stock } else { :enough_stock }
+}
+
+// Lower is better. With enough stock, that's the fewest unserved trees that some variety suits,
+// then the most served trees, and then the fewest new pollinizers. With short stock, it's only the
+// last two.
+pub fn Model.rank(self, map: Model, aims: Aims) -> (Int, Int, Int) {
+  unserved = if aims == :enough_stock { @count_unserved_with_hope() } else { 0 }
+  (unserved, -@count_served(), @changes_from(map).size)
 }
 
 // Tries every layout that the stock allows and that has no needless pollinizers, and returns the
-// best rank.
-pub fn Model.best_possible(self) -> (Int, Int, Int) { @best_from(self, 0) }
+// best rank. With short stock, a layout also has to serve each tree that it could.
+pub fn Model.best_possible(self, aims: Aims) -> (Int, Int, Int) {
+  @best_from(self, aims, 0, (Int.max_value(), 0, 0))
+}
 
-fn Model.best_from(self, map: Model, from: Size) -> (Int, Int, Int) {
+fn Model.best_from(
+  self,
+  map: Model,
+  aims: Aims,
+  from: Size,
+  so_far: (Int, Int, Int),
+) -> (Int, Int, Int) {
   if from == @trees.size {
-    return if @has_needless_group(map) { (Int.max_value(), 0, 0) } else { @rank(map) }
+    rank = @rank(map, aims)
+    if rank >= so_far or @has_needless_group(map) { return so_far }
+    return if aims == :short_stock and @could_serve_more(map) { so_far } else { rank }
   }
 
-  var best = @best_from(map, from + 1)
-  tree = @trees[from]
-  if not tree.is_cropping { return best }
+  var best = @best_from(map, aims, from + 1, so_far)
+  if not @trees[from].is_cropping { return best }
   for variety in 0..@description.varieties.size {
-    if not @has_left(map, variety) { continue }
-    var changed = copy self
-    changed.trees[from] = Tree { at: tree.at, variety, is_cropping: false }
-    outcome = changed.best_from(map, from + 1)
-    if outcome < best { best = outcome }
+    // One that suits nothing in its reach would be needless.
+    suits_any = map.neighbors(@trees[from]).any(tree => @mismatch(variety, tree.variety) is none)
+    if not suits_any or not @has_left(map, variety) { continue }
+    best = @with_pollinizer(from, variety).best_from(map, aims, from + 1, best)
   }
 
   best

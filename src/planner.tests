@@ -3,7 +3,8 @@ import ./grid { Distance, Length }
 import ./model { Model }
 import ./orchard { Description }
 import ./samples {
-  apple_orchard, at, orchard_of, random_description, random_stocked_description, with_stock,
+  apple_orchard, at, orchard_of, random_description, random_mixed_description,
+  random_stocked_description, with_stock,
 }
 import ./survey { Unserved }
 
@@ -119,7 +120,8 @@ test "of two trees that need the same spot, one is reported" {
 fn expect_best_layout(description: Description) {
   before = Model.new(description)
   after = Model.new(plan(Orchard.new(description)).layout.describe())
-  expect after.rank(before) == before.best_possible()
+  aims = before.aims()
+  expect after.rank(before, aims) == before.best_possible(aims)
 }
 
 test "a tiny orchard gets the best layout that there is" {
@@ -128,6 +130,11 @@ test "a tiny orchard gets the best layout that there is" {
 
 test "so does one whose stock is short" {
   expect_best_layout(random_stocked_description(u32(each(0..200)), 2, 3))
+}
+
+test "so does a mix of crops, where one's donor is scarce or out of stock" {
+  (rows, columns) = each((1, 7), (2, 3))
+  expect_best_layout(random_mixed_description(u32(each(0..100)), rows, columns))
 }
 
 // Nothing pollinates an R.
@@ -303,6 +310,18 @@ test "short stock still takes another tree, if that serves one more" {
 
 test "a tree that the stock can serve is served, even if that adds no crop" {
   expect planned_row("M:3", "G G R G . R R", 1) == "G *M *M G . R R"
+}
+
+test "short stock leaves no tree unserved that it could serve" (seed: u32, effort: LowEffort) {
+  for description in [
+    random_mixed_description(seed, 3, 5),
+    random_stocked_description(seed, 4, 4),
+  ] {
+    before = Model.new(description)
+    if not before.lacks_a_donor_outright() { continue }
+    after = Model.new(plan(Orchard.new(description), effort).layout.describe())
+    expect not after.could_serve_more(before)
+  }
 }
 
 // The crops take turns by row, or along each row.

@@ -144,3 +144,24 @@ pub fn random_stocked_description(seed: u32, max_rows: Int, max_columns: Int) ->
   rng.shuffle(edit stock)
   Description { ..description, stock }
 }
+
+// Draws a mix of Gs, which an M or an S suits, and Rs, which need an S. There's at most one S in
+// stock. A few more pairings are drawn too, so the crops may serve each other.
+pub fn random_mixed_description(seed: u32, rows: Size, columns: Size) -> Description {
+  var rng = random.new(seed), pairings = "M>G S>G S>R"
+  for _ in 0..rng.below(3) {
+    pairings.add([" G>R", " R>G", " G>N", " R>N", " M>N"][rng.below(5)])
+  }
+
+  words = ["G", "G", "G", "G", "R", "R", "R", "R", "N", ".", "*S"]
+  map = List.filled_by(
+    rows,
+    _ => List.filled_by(columns, _ => words[rng.below(words.size)]).join(" "),
+  )
+  var stock = [["M", "M:1", "M:3"][rng.below(3)], ["", "S:0", "S:1"][rng.below(3)]]
+  rng.shuffle(edit stock)
+  Description {
+    ..with_stock(orchard_of(pairings + " N>X", map), stock.join(" ")).describe(),
+    max_distance: Length.units(rng.between(2, 4) * 500),
+  }
+}
