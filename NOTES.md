@@ -1,13 +1,10 @@
 # Notes
 
 ## Open questions about the spec
-- **Does a more wanted variety "do as well", if it would leave another pollinizer with no work?**
-  For now it doesn't, where that pollinizer's crop would then be unserved. Rule 6 would give the
-  spot back, and so the preference would have left one more tree unserved.
-- **Should a tree whose donors are out of stock be given up, to leave fewer unserved?** For now it
-  may be, since what suits a tree doesn't depend on stock. With a reach of two spots, and only the
-  Galas' donor in stock, `F G F G F` becomes `*C G F G *C`. `F G *C G F` would serve the same Galas
-  with one tree fewer to buy, but leaves two Fujis unserved and not one.
+- **Is the stock short, if a full layout can be had only by giving up the trees whose donors it
+  lacks?** For now it is, since giving up a spot isn't serving its tree. With a reach of two spots
+  and only the Gs' donor in stock, `R G G G G G` becomes `R G G *M G G`, which exits with 1.
+  `*M G G G *M G` is full and has the same crop, but takes one more tree.
 
 ## Rules that must always hold
 1. The donor that's named for a tree is another tree that's close enough, can fertilize it, and
@@ -21,6 +18,7 @@
    which the crop that it replaced wouldn't have served.
 7. A plan never plants more of a variety than my stock has, and none that I left out.
 8. The order, the planting list and the saved stock agree exactly with what changed in my map.
+9. When stock is short, I'm not sent for extra trees merely to shorten the list of unserved ones.
 
 ## Other rules
 - The table decides whether a variety fertilizes itself: one that lists itself is served by another
@@ -38,17 +36,29 @@
 - Each new pollinizer takes one tree from stock. Trees that are already in the map take none, and are
   donors whether they're in stock or not. What suits a tree doesn't depend on stock.
 - Pollinizers that are already in the map stay where they are, needed or not.
-- Of the trees that some variety suits, the planner first leaves as few unserved as it can, then
-  gives up as few as it can. Only then does it save the spots of trees that no variety suits. Any
-  cropping spot may be given up, even a variety's last.
-- So short stock goes where it leaves the fewest trees unserved, and a scarce variety goes where no
-  other will do.
+- Any cropping spot may be given up, even a variety's last.
+- With enough stock: of the trees that some variety suits, the planner first leaves as few unserved
+  as it can, then gives up as few as it can. Only then does it save the spots of trees that no
+  variety suits. So a scarce variety goes where no other will do.
+- Stock is short if it can't supply a donor for every tree that could otherwise have one. That's so
+  if a tree is left unserved, or its spot goes to another's donor, for want of stock. A variety
+  that's missing doesn't make it short if its trees are already served, or have no room for a donor.
+- With short stock, the planner serves as many trees as it can, and then plants as few pollinizers as
+  it can, in the whole orchard. Giving up a tree's spot isn't serving it. In a tie, it gives up a
+  tree that no variety suits, and spares one whose donor is only out of stock.
+- Short stock still leaves no tree unserved that a tree left in stock could serve, even if that adds
+  no crop: `G G R G` becomes `G *M *M G`. But that has to serve more trees than it takes the only
+  donor from, and rule 6 comes first.
 - The grower's preference comes last, and never costs a spot or a served tree. But no variety is
   planted where a more wanted one, with trees left, would do as well on that spot. To do as well is
   to leave no more trees unserved, though they may be other trees.
+- A more wanted variety doesn't do as well if it would leave another pollinizer with no work, and
+  that pollinizer's crop would then be unserved. With short stock it does, if that saves a pollinizer.
+- With short stock, nor does it do as well if the tree that it frees would then have to be planted
+  for no more crop.
 - One served tree is worth more than several that nothing can pollinate. With a reach of two spots,
   `R G G G R` becomes `*C G G G *C`, which is full, and not `R G *C G R`.
-- A plan may take a served tree's only donor away, if fewer trees are unserved in all. That tree is
+- A plan may take a served tree's only donor away, if the layout is better in all. That tree is
   then reported like any other, with no word that it was served before.
 - The planner doesn't give up a spot just to be rid of a tree that it can't serve. It reports the tree.
   Nor does it give up several, for pollinizers that only stand in for each other's crops. In

@@ -166,7 +166,8 @@ pub fn Model.order(self, map: Model) -> List<OrderLine> {
 }
 
 // Whether a more wanted variety, with trees left, could take a new pollinizer's spot, and leave no
-// more trees unserved and no pollinizers needless.
+// more trees unserved and no pollinizers needless. It can't if it would put the last tree of a
+// variety back in stock, and that would then have to be planted for no more crop.
 pub fn Model.overlooks_preference(self, map: Model) -> Bool {
   for index in @changes_from(map) {
     for variety in map.wanted() {
@@ -174,6 +175,7 @@ pub fn Model.overlooks_preference(self, map: Model) -> Bool {
       if not @has_left(map, variety) { continue }
       var changed = copy self
       changed.trees[index].variety = variety
+      if not @has_left(map, @trees[index].variety) and changed.needs_idle_planting(map) { continue }
       if changed.rank(map, :enough_stock) <= @rank(map, :enough_stock)
           and not changed.has_needless_group(map) {
         return true
@@ -217,6 +219,13 @@ pub fn Model.could_serve_more(self, map: Model) -> Bool {
     was_served = @trees[index].is_cropping and not @donors(@trees[index]).is_empty()
     changed.count_served() > served - Int(was_served) and not changed.has_needless_group(map)
   })
+}
+
+// Whether more trees could be served, but only by a planting that adds no crop.
+fn Model.needs_idle_planting(self, map: Model) -> Bool {
+  served = @count_served()
+  @could_serve_more(map)
+    and @next_plantings(map).all(((_, changed)) => changed.count_served() <= served)
 }
 
 // Whether the stock has no donor at all for some tree in the grower's map that's unserved, and

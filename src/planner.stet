@@ -1,6 +1,6 @@
 // Chooses which cropping spots to give up to pollinizers. The search only proposes them: the
 // donors in a plan come from the same check that an existing orchard gets.
-import random
+import random { Rng }
 import ./orchard { Orchard, VarietyId }
 import ./order {
   OrderLine, Planting, list_order, list_plantings, lists_every_change, orders_every_planting,
@@ -8,11 +8,12 @@ import ./order {
 import ./proposals { adopt, needs_every_change }
 import ./search/draft { Draft }
 import ./search/greedy { fill_gaps, visits_per_move }
-import ./search/groups { drop_needless_groups }
-import ./search/patterns { try_patterns }
+import ./search/leftovers { serve_the_rest }
+import ./search/patterns { lay_out }
 import ./search/preference { prefer_wanted }
 import ./search/ration { fit_to_stock }
 import ./search/refine { refine }
+import ./search/shortage { is_plainly_short, turned_out_short }
 import ./search/site { Site }
 import ./survey { Survey, check }
 
@@ -33,7 +34,7 @@ pub const default_effort: Effort = 100
 const rounds_per_tree = 10
 const max_visits = 5_000_000
 
-// If the stock is short, the search goes on for this much longer.
+// Once it keeps to the counts, each further stage of the search goes on for this much longer.
 const max_rationed_visits = max_visits / 4
 
 // Returns a layout with few new pollinizers. The same orchard always gets the same plan.
@@ -60,28 +61,48 @@ fn count_rounds(site: Site, effort: Int, visits: Int) -> Int {
 
 // Returns the new pollinizer for each of the site's spots, if it gets one.
 fn search(site: Site, effort: Int) -> List<VarietyId?> {
-  rounds = count_rounds(site, effort, max_visits)
-  empty = Draft.new(site)
-  var rng = random.new(0), draft = copy empty
-  fill_gaps(edit draft, edit rng)
+  var draft = Draft.new(site), rng = random.new(0)
+  if is_plainly_short(draft) { draft.declare_short() }
 
-  // Trying a pattern takes at most about a round for each pollinizer, and a pass over the orchard.
-  if draft.cost.pollinizers > 1 {
-    try_patterns(edit draft, empty, min(rounds / draft.cost.pollinizers, effort), edit rng)
-  }
-
+  // A stock that's known to be short leaves half of the time for the last stage.
+  rounds = count_rounds(site, effort, if draft.is_short { max_visits / 2 } else { max_visits })
+  lay_out(edit draft, rounds, effort, edit rng)
   refine(edit draft, rounds, edit rng)
-  drop_needless_groups(edit draft, site.crop_spots)
 
   // So far the counts were ignored, so that a stock that's enough costs the plan nothing.
+  uncounted = draft.cost
+  rationed_rounds = count_rounds(site, effort, max_rationed_visits)
   if site.wanted.any(variety => draft.is_overdrawn(variety)) {
     fit_to_stock(edit draft)
     draft.start_rationing()
     fill_gaps(edit draft, edit rng)
-    refine(edit draft, count_rounds(site, effort, max_rationed_visits), edit rng)
-    drop_needless_groups(edit draft, site.crop_spots)
+
+    // The stock may still be enough, if it's used with care.
+    if not draft.is_short { refine(edit draft, rationed_rounds, edit rng) }
   }
 
-  prefer_wanted(edit draft)
+  if draft.is_short or turned_out_short(draft, uncounted) {
+    draft.declare_short()
+    draft.start_rationing()
+    lay_out_around_scarce(edit draft, rationed_rounds, effort, edit rng)
+    refine(edit draft, rationed_rounds, edit rng)
+  }
+
+  prefer_wanted(edit draft, edit rng)
   draft.pollinizer
+}
+
+// Keeps the pollinizers whose variety has run out, and tries placing the others afresh, now that
+// it's known which trees will go without a donor.
+fn lay_out_around_scarce(edit draft: Draft, rounds: Int, effort: Int, edit rng: Rng) {
+  serve_the_rest(edit draft, edit rng)
+  var fresh = copy draft
+  for spot in draft.site.crop_spots {
+    variety = draft.pollinizer[spot] else continue
+    if draft.has_left(variety) { fresh.plant(spot, none) }
+  }
+
+  lay_out(edit fresh, rounds, effort, edit rng)
+  serve_the_rest(edit fresh, edit rng)
+  if fresh.rank() < draft.rank() { draft = fresh }
 }

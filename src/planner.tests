@@ -182,10 +182,10 @@ test "a variety that's left out isn't planted, though its trees in the map are s
 }
 
 // Nothing suits an R.
-test "a tree whose donors are out of stock still counts as unserved, so its spot is used first" {
+test "a tree whose donors are out of stock is spared, if a tree that nothing suits can go instead" {
   orchard =
     Orchard.new(Description { ..orchard_of("R>X C>G Y>F", ["R F G"]).describe(), max_distance: 2 })
-  expect planned_from("C", orchard) == "R *C G"
+  expect planned_from("C", orchard) == "*C F G"
 }
 
 test "the most wanted variety that will do is planted" {
@@ -205,15 +205,30 @@ test "one variety is ordered for a block where it alone would do" {
 
 // An S in place of the M would serve the F too, and the J would then have to be put back.
 test "a preference doesn't leave one more tree unserved" {
+  orchard = orchard_of("S>G S>F M>G X>J F>K", [". G K .", "G G F J"])
+  expect planned_from("S M X", orchard) == ". G K . / G *M F *S"
+}
+
+test "but with short stock, the more wanted variety is planted if that saves a tree" {
   orchard = orchard_of("S>G S>F M>G X>J", [". G . .", "G G F J"])
-  expect planned_from("S M", orchard) == ". G . . / G *M F *S"
+  expect planned_from("S M", orchard) == ". G . . / G *S F J"
+}
+
+// With an M among the Gs, the S would be left over, and would have to take a served R's spot.
+test "a preference doesn't free a scarce tree that would then add no crop" {
+  row = "G G G . *S R R . *S R R"
+  expect planned_row("M S:1", row, 1) == "G *S G . *S R R . *S R R"
 }
 
 test "no variety is planted where a more wanted one would do as well" (
   seed: u32,
   effort: LowEffort,
 ) {
-  for description in [random_description(seed, 4, 4), random_stocked_description(seed, 4, 4)] {
+  for description in [
+    random_description(seed, 4, 4),
+    random_stocked_description(seed, 4, 4),
+    random_mixed_description(seed, 3, 5),
+  ] {
     after = Model.new(plan(Orchard.new(description), effort).layout.describe())
     expect not after.overlooks_preference(Model.new(description))
   }
@@ -300,8 +315,29 @@ test "short stock isn't spent on being rid of trees that it can't serve" {
   expect planned_row("M", "*S R G R R", 1) == "*S R G *M R"
 }
 
+test "nor is it where that would leave none of them to report" {
+  expect planned_row("M", "R G G G G G", 2) == "R G G *M G G"
+  expect planned_row("S:1 M", "G R R R . R G", 1) == "G *S R R . *M G"
+}
+
 test "nor is it when a count runs out part way" {
   expect planned_row("S:1 M", "R G R G R . . R R R R R", 2) == "R G *M G R . . R R *S R R"
+}
+
+// Short stock would get one S, and leave the J unserved. Of the Rs, one is isolated, one has a
+// donor, and one could only have a donor by taking the spot of the Q's.
+test "a stock isn't short for leaving out a variety that would be of no use" {
+  map: List<Text> = [". G K . . R . *Y R", "G G F J . . . . .", ". . . . . R P Q ."]
+  orchard = orchard_of("S>G S>F M>G X>J F>K Y>R R>P P>Q", map)
+  expect planned_from("S M X", orchard).contains("G *M F *S")
+}
+
+// An A would serve all four trees from the middle spot.
+test "a stock is short if it has each tree's donors, but not the one that they could share" {
+  map: List<Text> = [". G K . . . T .", "G G F J . U N U", ". . . . . . T ."]
+  orchard = orchard_of("S>G S>F M>G X>J F>K A>T A>U B>T C>U Z>N", map)
+  expect planned_from("S M X B C Z", orchard).contains("G *S F J")
+  expect planned_from("S M X B C Z A", orchard).contains("G *M F *S")
 }
 
 test "short stock still takes another tree, if that serves one more" {
@@ -340,4 +376,10 @@ test "a mixed block gets just the pollinizers that one of its crops needs" {
   result = plan(with_stock(block, "M"), 5)
   expect result.survey.served.size == 180
   expect result.plantings.size <= 12
+}
+
+test "a block whose count runs out isn't filled up with the other variety" {
+  result = plan(with_stock(mixed_block(["G ".repeat(30), "R ".repeat(30)]), "S:4 M"), 10)
+  expect result.survey.served.size >= 276
+  expect result.plantings.size <= 20
 }

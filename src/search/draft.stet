@@ -3,15 +3,20 @@
 import ../orchard { VarietyId }
 import ./site { Site, SpotId }
 
-// Lower is better, and each count outweighs those after it. The first two leave out the trees that
-// no variety suits, which have no crop to lose.
+// Lower is better, and with enough stock each count outweighs those after it. The first two leave
+// out the trees that no variety suits, which have no crop to lose.
 pub data Cost { unserved: Int, crops_given_up: Int, pollinizers: Int }
 
 Cost is Ordered
 
+// A tree bears nothing whether it's unserved or given up.
+pub fn Cost.crops_lost(self) -> Int { @unserved + @crops_given_up }
+
 pub type Draft {
   pub readonly site: read Site,
   pub readonly cost: Cost,
+  // Whether the stock can't supply a donor for every tree that could otherwise have one.
+  pub readonly is_short: Bool,
   // The new pollinizer on each spot, if the spot is given up.
   pub readonly pollinizer: List<VarietyId?>,
   planted_count: List<Int>,  // by variety
@@ -38,6 +43,7 @@ pub fn Draft.new(site: Site) -> Draft {
   var draft = Draft {
     site,
     cost: Cost { unserved: 0, crops_given_up: 0, pollinizers: 0 },
+    is_short: false,
     pollinizer: List.filled(size, none),
     planted_count: List.filled(site.no_variety, 0),
     is_rationed: false,
@@ -64,6 +70,17 @@ pub fn Draft.new(site: Site) -> Draft {
   draft
 }
 
+pub fn Draft.declare_short(edit self) { @is_short = true }
+
+// The planner's aims, in their order. Lower is better.
+pub fn Draft.rank(self) -> (Int, Int, Int) {
+  if @is_short {
+    (@cost.crops_lost(), @cost.pollinizers, @cost.crops_given_up)
+  } else {
+    (@cost.unserved, @cost.crops_given_up, @cost.pollinizers)
+  }
+}
+
 fn Draft.needs_donor(self, spot: SpotId) -> Bool {
   @site.can_crop(spot) and @pollinizer[spot] is none
 }
@@ -79,11 +96,22 @@ pub fn Draft.has_left(self, variety: VarietyId) -> Bool {
   @planted_count[variety] < count
 }
 
+// Whether the variety is known to have more left than any one patch could use.
+pub fn Draft.has_plenty(self, variety: VarietyId) -> Bool {
+  count = @site.stock[variety] else return true
+  @is_rationed and count - @planted_count[variety] > @site.offsets.size
+}
+
 pub fn Draft.is_overdrawn(self, variety: VarietyId) -> Bool {
   @site.stock[variety] is some(count) and @planted_count[variety] > count
 }
 
 pub fn Draft.may_plant(self, variety: VarietyId) -> Bool { not @is_rationed or @has_left(variety) }
+
+// Returns the varieties that suit the spot's crop, and that may be planted.
+pub fn Draft.donors_to_plant(self, tree: SpotId) -> List<VarietyId> {
+  @site.donors[@site.receiver[tree]].filter(donor => @may_plant(donor))
+}
 
 pub fn Draft.start_rationing(edit self) {
   @is_rationed = true
@@ -169,7 +197,8 @@ pub fn Draft.plant(edit self, spot: SpotId, pollinizer: VarietyId?) {
   if @is_needless(spot) { @maybe_needless.push(spot) }
 }
 
-// Returns how many fewer trees would be unserved with this pollinizer on the spot.
+// Returns how many fewer trees would be unserved with this pollinizer on the spot. When stock is
+// short, being rid of the spot's own tree doesn't count.
 pub fn Draft.gain(self, spot: SpotId, pollinizer: VarietyId) -> Int {
   @weighted_gain(spot, pollinizer, _ => 1)
 }
@@ -181,7 +210,7 @@ pub fn Draft.weighted_gain(
   weight: fn(SpotId) -> Int,
 ) -> Int {
   suited = @site.suited_by(pollinizer)
-  var gain = if @is_unserved(spot) { weight(spot) } else { 0 }
+  var gain = if @is_unserved(spot) and not @is_short { weight(spot) } else { 0 }
   for offset in @site.offsets {
     tree = spot + offset
     if @donor_count[tree] > 1 or not @needs_donor(tree) { continue }
@@ -194,6 +223,11 @@ pub fn Draft.weighted_gain(
   }
 
   gain
+}
+
+// Whether one of the varieties would be a gain, on some spot in the tree's reach.
+pub fn Draft.would_help(self, varieties: [VarietyId], tree: SpotId) -> Bool {
+  @site.crop_spots_near(tree).any(spot => varieties.any(variety => @gain(spot, variety) > 0))
 }
 
 // Returns the other spots that are the only donor of some tree that this pollinizer would serve.
@@ -213,6 +247,9 @@ pub fn Draft.donors_relieved_by(self, spot: SpotId, pollinizer: VarietyId) -> Li
 pub fn Draft.take_newly_unserved(edit self) -> List<SpotId> {
   replace(edit @maybe_unserved, []).filter(tree => @is_unserved(tree))
 }
+
+// Has `take_newly_unserved` return these trees too, if they're unserved.
+pub fn Draft.reconsider(edit self, trees: [SpotId]) { @maybe_unserved.extend(trees) }
 
 // Gives spots back to their crops, until each new pollinizer is the only donor of some tree that
 // the crop wouldn't serve.

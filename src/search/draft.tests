@@ -33,6 +33,15 @@ test "undoing goes back to the mark" {
   expect draft.pollinizer == marked.pollinizer and draft.cost == marked.cost
 }
 
+test "with short stock, giving up an unserved tree's spot is no gain" {
+  site = Site.new(apple_orchard(["F G"]))
+  var draft = Draft.new(site)
+  expect draft.gain(site.spot_at(at(0, 0)), crab) == 2
+  draft.declare_short()
+  expect draft.gain(site.spot_at(at(0, 0)), crab) == 1
+  expect draft.gain(site.spot_at(at(0, 1)), crab) == 0
+}
+
 test "the end of one row is not beside the start of the next" {
   site = Site.new(apple_orchard([". . G", "*C . ."], 2))
   expect Draft.new(site).cost.unserved == 1

@@ -26,10 +26,10 @@ pub fn fill_gaps(edit draft: Draft, edit rng: Rng) {
   }
 }
 
-// Returns none if every way to serve the tree would leave as many trees unserved.
+// Returns none if no way to serve the tree is a gain.
 fn best_move(draft: Draft, tree: SpotId, edit rng: Rng) -> Move? {
   site = draft.site
-  donors = site.donors[site.receiver[tree]].filter(donor => draft.may_plant(donor))
+  donors = draft.donors_to_plant(tree)
   if donors.is_empty() { return none }
 
   var candidates = site.crop_spots_near(tree)
@@ -41,12 +41,23 @@ fn best_move(draft: Draft, tree: SpotId, edit rng: Rng) -> Move? {
       gain = draft.gain(spot, pollinizer)
 
       // A tie goes to the spot that costs least, and then to the variety that's listed first.
-      score = 3 * gain + cheapness(draft, spot)
+      score = 3 * (gain + crop_spared(draft, spot, pollinizer)) + cheapness(draft, spot)
       if gain > 0 and score > best_score { (best, best_score) = (Move { spot, pollinizer }, score) }
     }
   }
 
   best
+}
+
+// When stock is short, `gain` leaves out the spot's own tree, so this favors a spot that has no
+// crop to lose. If the variety is plentiful, a spot that never will have one outweighs any gain,
+// since a crop is worth more than any number of pollinizers.
+fn crop_spared(draft: Draft, spot: SpotId, pollinizer: VarietyId) -> Int {
+  if not draft.is_short or draft.is_served(spot) { return 0 }
+  site = draft.site
+  may_crop_later = draft.is_unserved(spot)
+    and site.donors[site.receiver[spot]].any(donor => draft.may_plant(donor))
+  if draft.has_plenty(pollinizer) and not may_crop_later { site.offsets.size } else { 1 }
 }
 
 // A spot that's already given up costs nothing, and one whose tree can't crop costs no crop.

@@ -1,6 +1,7 @@
 // Gives back groups of pollinizers that only stand in for each other's crops. Two unserved trees
 // could otherwise trade places as pollinizers: each would be some tree's only donor, and the draft
 // would cost less, though nothing more was served.
+import ../orchard { VarietyId }
 import ./draft { Draft }
 import ./site { SpotId }
 
@@ -25,6 +26,16 @@ pub fn drop_needless_groups(edit draft: Draft, spots: [SpotId]) {
 
     if draft.cost.pollinizers == before { return }
   }
+}
+
+// Plants a pollinizer, and gives back those whose work it takes over. Returns the spots that it
+// relieved of some work.
+pub fn take_over(edit draft: Draft, spot: SpotId, variety: VarietyId) -> List<SpotId> {
+  relieved = draft.donors_relieved_by(spot, variety)
+  draft.plant(spot, variety)
+  draft.drop_needless()
+  drop_needless_groups(edit draft, relieved + [spot])
+  relieved
 }
 
 // Gives back `spot`, and then any more that it takes to serve the trees that lost their donors.

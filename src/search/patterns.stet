@@ -14,17 +14,22 @@ data Pattern { row_step: Int, column_step: Int, shift: Int }
 const max_patterns = 6
 const max_shifts = 32
 
-// Tries patterns in several places on the `empty` draft, and replaces `best` by any that beats it.
-pub fn try_patterns(edit best: Draft, empty: Draft, tries: Int, edit rng: Rng) {
-  from empty
+// Adds a greedy layout to `best`, or a pattern if one beats that. Patterns are tried in up to
+// `max_tries` places, for about as long as `rounds` rounds of refining would take.
+pub fn lay_out(edit best: Draft, rounds: Int, max_tries: Int, edit rng: Rng) {
+  start = copy best
+  fill_gaps(edit best, edit rng)
+  if best.cost.pollinizers <= 1 { return }
 
+  // Trying a pattern takes at most about a round for each pollinizer, and a pass over the orchard.
+  tries = min(rounds / best.cost.pollinizers, max_tries)
   if tries == 0 { return }
-  patterns = sparsest_patterns(empty.site.grid)
+  patterns = sparsest_patterns(start.site.grid)
   for attempt in 0..tries {
-    var draft = copy empty
+    var draft = copy start
     plant_pattern(edit draft, patterns[attempt % patterns.size], edit rng)
     fill_gaps(edit draft, edit rng)
-    if draft.cost < best.cost { best = draft }
+    if draft.rank() < best.rank() { best = draft }
   }
 }
 
@@ -43,9 +48,13 @@ fn plant_pattern(edit draft: Draft, pattern: Pattern, edit rng: Rng) {
 }
 
 fn plant_best_variety(edit draft: Draft, spot: SpotId) {
-  if not draft.site.is_crop[spot] { return }
+  if not draft.site.is_crop[spot] or draft.pollinizer[spot] is not none { return }
   gains = List.filled_by(draft.site.no_variety, variety => {
-    if draft.site.stock[variety] == 0 { 0 } else { draft.gain(spot, variety) }
+    if draft.site.stock[variety] == 0 or not draft.may_plant(variety) {
+      0
+    } else {
+      draft.gain(spot, variety)
+    }
   })
 
   if gains.find_max_by(gain => gain) is some(variety) and gains[variety] > 0 {

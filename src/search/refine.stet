@@ -5,12 +5,35 @@ import ../orchard { VarietyId }
 import ./draft { Draft }
 import ./greedy { fill_gaps }
 import ./groups { drop_needless_groups }
+import ./leftovers { serve_the_rest }
 import ./site { SpotId }
 
 // This many pollinizers are compared, to choose one to move elsewhere.
 const sample_size = 4
 
+// Leaves no needless group of pollinizers.
 pub fn refine(edit draft: Draft, rounds: Int, edit rng: Rng) {
+  site = draft.site
+  if not draft.is_short {
+    rework_patches(edit draft, rounds, edit rng)
+    drop_needless_groups(edit draft, site.crop_spots)
+    return
+  }
+
+  // A patch can save a pollinizer by leaving a tree unserved that the stock could serve. So only
+  // layouts in which those have been served are compared.
+  serve_the_rest(edit draft, edit rng)
+  var best = copy draft
+  for done in 0..rounds by site.crop_spots.size {
+    rework_patches(edit draft, min(rounds - done, site.crop_spots.size), edit rng)
+    serve_the_rest(edit draft, edit rng)
+    if draft.rank() < best.rank() { best = copy draft }
+  }
+
+  draft = best
+}
+
+fn rework_patches(edit draft: Draft, rounds: Int, edit rng: Rng) {
   site = draft.site
   var unserved = List<SpotId>()
   for round in 0..rounds {
@@ -34,7 +57,10 @@ pub fn refine(edit draft: Draft, rounds: Int, edit rng: Rng) {
 }
 
 fn rework(edit draft: Draft, tree: SpotId, edit rng: Rng) {
-  before = draft.cost
+  // Serving a tree may add no crop. If one is still waiting, this patch mustn't be charged for it.
+  if draft.is_short { fill_gaps(edit draft, edit rng) }
+  before = draft.rank()
+  unserved_before = draft.cost.unserved
   draft.mark()
 
   site = draft.site
@@ -57,11 +83,11 @@ fn rework(edit draft: Draft, tree: SpotId, edit rng: Rng) {
   fill_gaps(edit draft, edit rng)
 
   // Having fewer unserved trees is no gain, if they were only made into pollinizers.
-  if draft.cost.unserved < before.unserved {
+  if draft.cost.unserved < unserved_before {
     drop_needless_groups(edit draft, draft.changed_since_mark())
   }
 
-  if draft.cost > before { draft.undo_to_mark() }
+  if draft.rank() > before { draft.undo_to_mark() }
 }
 
 fn clear_around(edit draft: Draft, center: SpotId) {

@@ -20,7 +20,9 @@ pub type Site {
   pub readonly is_crop: List<Bool>,
   // For each receiver, the varieties in stock that suit it.
   pub readonly donors: List<List<VarietyId>>,
-  // The most varieties that suit one receiver, whether they're in stock or not.
+  // The same, whether they're in stock or not.
+  pub readonly suitable_varieties: List<List<VarietyId>>,
+  // The most of those that one receiver has.
   pub readonly max_donors: Int,
   // How many trees of each variety can be planted, or none if it's unlimited.
   pub readonly stock: List<Count?>,
@@ -52,6 +54,7 @@ pub fn Site.new(orchard: Orchard) -> Site {
     receiver: List.filled(size, no_variety),
     is_crop: List.filled(size, false),
     donors: suited.map(donors => donors.filter(donor => stock[donor] != 0)),
+    suitable_varieties: suited,
     max_donors: suited.map(donors => donors.size).max() else 0,
     stock,
     wanted: orchard.wanted_varieties(),

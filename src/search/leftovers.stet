@@ -1,0 +1,48 @@
+// When stock is short, a tree is still served if the stock can do it, even where that adds no crop.
+// A draft's rank only counts against such a pollinizer, so it's planted here.
+import random { Rng }
+import ./draft { Draft }
+import ./greedy { fill_gaps }
+import ./groups { drop_needless_groups, take_over }
+import ./site { SpotId }
+
+// Does what `try_every_spot` does, after a greedy step that chooses its spots better.
+pub fn serve_the_rest(edit draft: Draft, edit rng: Rng) {
+  draft.reconsider(draft.site.crop_spots)
+  fill_gaps(edit draft, edit rng)
+  try_every_spot(edit draft)
+}
+
+// Leaves no needless group, and no tree that one more pollinizer could serve at no cost in crop.
+pub fn try_every_spot(edit draft: Draft) {
+  site = draft.site
+  drop_needless_groups(edit draft, site.crop_spots)
+  loop {
+    before = shortfall(draft)
+    for tree in site.crop_spots {
+      if draft.is_unserved(tree) { try_to_serve(edit draft, tree) }
+    }
+
+    if shortfall(draft) < before { drop_needless_groups(edit draft, site.crop_spots) }
+    if shortfall(draft) >= before { return }
+  }
+}
+
+// Serving a tree lowers this, even if it adds no crop.
+fn shortfall(draft: Draft) -> (Int, Int) { (draft.cost.crops_lost(), draft.cost.unserved) }
+
+fn try_to_serve(edit draft: Draft, tree: SpotId) {
+  site = draft.site
+  before = shortfall(draft)
+  for variety in draft.donors_to_plant(tree) {
+    for spot in site.crop_spots_near(tree) {
+      if draft.gain(spot, variety) <= 0 { continue }
+      draft.mark()
+
+      // The crops that come back may be unserved, and then the trouble has only moved.
+      _ = take_over(edit draft, spot, variety)
+      if shortfall(draft) < before { return }
+      draft.undo_to_mark()
+    }
+  }
+}
