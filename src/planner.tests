@@ -234,7 +234,7 @@ test "no variety is planted where a more wanted one would do as well" (
   }
 }
 
-test "short stock goes where it leaves the fewest trees unserved" {
+test "short stock goes where it serves the most trees" {
   orchard = orchard_of("S>G", ["G G . . G . G G G", ". . . G G G . . .", ". . . . G . . . ."])
   expect planned_from("S:1", orchard)
     == "G G . . G . G G G / . . . G *S G . . . / . . . . G . . . ."
