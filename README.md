@@ -41,7 +41,8 @@ output was lost.
 
 A plan takes a few seconds for up to a million spots. A plan or a check takes longer if thousands of
 them are in one tree's reach: checking 100,000 that all reach each other takes most of a minute.
-Short stock makes a large plan about a quarter slower, and more if dozens of varieties all run out.
+Short stock can make a large plan take up to twice as long, and more if dozens of varieties all run
+out.
 `--effort 1000` searches ten times as long as the default of 100, and `--effort 0` takes the first
 layout that's found. The same input and effort always give the same plan.
 
@@ -67,6 +68,11 @@ left out can't be planted, so `[]` plants nothing. Without `stock`, every variet
 wanted in the order of `varieties`. An order says what's left of each count, and `--out` saves that,
 so planning again never spends a tree twice.
 
+If the stock can't supply a donor for every tree that could otherwise have one, it's short. A plan
+then serves as many trees as it can, with as few pollinizers as it can, and reports the rest. It
+doesn't give up their spots to shorten that list. But it does serve any tree that the stock can,
+even where that takes another tree's spot and so adds no crop.
+
 ## The library
 
 The library is everything in src/ but main.stet, and it does no input or output.
@@ -82,9 +88,10 @@ The library is everything in src/ but main.stet, and it does no input or output.
 
 The search, in src/search/, keeps the best of a greedy layout and some repeating patterns, and then
 reworks it a patch at a time. If that takes more than the stock has, it swaps and gives back the
-pollinizers that cost least, and reworks it again. Last, it puts in more wanted varieties where they
-do as well. It only proposes pollinizers: src/proposals.stet plants them while the stock lasts, and
-gives back any that no tree needs.
+pollinizers that cost least, and reworks it again. Once it knows that the stock is short, it ranks
+layouts by their crop, and tries placing the varieties that are left afresh. Last, it puts in more
+wanted varieties where they do as well. It only proposes pollinizers: src/proposals.stet plants them
+while the stock lasts, and gives back any that no tree needs.
 
 ## What's proved, and what's tested
 
@@ -120,9 +127,11 @@ Only tested:
 - The search does well. It matches an exhaustive search on some 300 orchards of up to six spots, and
   reaches or comes close to the known minimum on plain blocks. It can still give up more crops or
   spots than needed, or miss a full layout that exists.
-- Short stock goes where it leaves the fewest trees unserved, and a scarce variety where no other
-  will do. That matches an exhaustive search on 200 orchards of up to six spots, and is tried on a
-  few large ones. Here too the search can miss the best layout.
+- Short stock serves the most trees with the fewest pollinizers, so none is ordered merely to shorten
+  the list of unserved trees. A scarce variety goes where no other will do. That matches an
+  exhaustive search on 400 orchards of up to seven spots, and is tried on a few large ones. Here too
+  the search can miss the best layout. If it misses the only full one, it takes the stock for short.
+- Short stock leaves no tree unserved that a tree left in stock could serve at no cost in crop.
 - No variety is planted where a more wanted one, with trees left, would do as well on that spot.
 - A plan leaves no more trees unserved than there were before, though they may be other trees.
 - No group of new pollinizers only stands in for each other's crops, as when two unserved trees
@@ -134,4 +143,5 @@ Only tested:
 
 The tests also compare surveys and plans with a slow model on random orchards, and test/needed.sh
 audits plans of up to 40,000 spots at the default effort. test/stock.sh audits the order, the
-planting list and the saved stock for 100,000.
+planting list and the saved stock for 100,000, and test/short.sh the size of an order from short
+stock for 120,000.
