@@ -1,10 +1,10 @@
 # Notes
 
 ## Open questions about the spec
-- **Is the stock short, if a full layout can be had only by giving up the trees whose donors it
-  lacks?** For now it is, since giving up a spot isn't serving its tree. With a reach of two spots
-  and only the Gs' donor in stock, `R G G G G G` becomes `R G G *M G G`, which exits with 1.
-  `*M G G G *M G` is full and has the same crop, but takes one more tree.
+- **With `prefer_own_row`, is a suitable tree in the tree's own row named even if it's beyond the
+  farthest useful distance?** The ticket sets no limit along the row, but rule 1 does, so for now it
+  isn't. The tree gets its nearest donor in another row, and is counted under `Donor in another row`,
+  or else it's unserved, as it is without the setting.
 
 ## Rules that must always hold
 1. The donor that's named for a tree is another tree that's close enough, can fertilize it, and
@@ -19,6 +19,8 @@
 7. A plan never plants more of a variety than my stock has, and none that I left out.
 8. The order, the planting list and the saved stock agree exactly with what changed in my map.
 9. When stock is short, I'm not sent for extra trees merely to shorten the list of unserved ones.
+10. Turning on `prefer_own_row` never changes what I order or where I plant it.
+11. The numbers in the `Donor in another row` line agree with the list of donors.
 
 ## Other rules
 - The table decides whether a variety fertilizes itself: one that lists itself is served by another
@@ -30,7 +32,10 @@
 - A donor at exactly the farthest useful distance is close enough. Unusable spots don't block pollen.
 - A bloom includes its first and last days. Dates have years, so blooms in different years share none.
 - The fewest days of shared bloom is at least 1.
-- Of two donors that are equally near, the first in the map's order is named.
+- The nearest donor is named. With `prefer_own_row`, any donor in the tree's own row comes before
+  those in other rows. Of two that are then equally near, the first in the map's order is named.
+- With `prefer_own_row`, the `Donor in another row` line is always printed, even for `0 of 0`. As in
+  the `Pollinizers` line, only its second number has commas: `1200 of 3,800 served trees`.
 - Any variety in stock that suits a tree may be planted as a pollinizer, even one that crops
   elsewhere. One that suits no tree may be in stock, and is never planted.
 - Each new pollinizer takes one tree from stock. Trees that are already in the map take none, and are
@@ -43,6 +48,9 @@
 - Stock is short if it can't supply a donor for every tree that could otherwise have one. That's so
   if a tree is left unserved, or its spot goes to another's donor, for want of stock. A variety
   that's missing doesn't make it short if its trees are already served, or have no room for a donor.
+- Stock is short even if a full layout can be had by giving up the trees whose donors it lacks. With
+  a reach of two spots and only the Gs' donor in stock, `R G G G G G` becomes `R G G *M G G`, which
+  exits with 1. `*M G G G *M G` is full and has the same crop, but takes one more tree.
 - With short stock, the planner serves as many trees as it can, and then plants as few pollinizers as
   it can, in the whole orchard. Giving up a tree's spot isn't serving it. In a tie, it gives up a
   tree that no variety suits, and spares one whose donor is only out of stock.
@@ -70,6 +78,7 @@
 - A plan that isn't full is still printed and saved.
 - A saved stock keeps its entries in their order, even at 0. An unlimited entry stays unlimited, `[]`
   stays `[]`, and a file without `stock` gets none.
+- A saved orchard has `prefer_own_row` only if it's `true`. A `false` is left out, and means the same.
 - `--out` refuses to overwrite the input, even when that's standard input. A pipe, named or not,
   doesn't say which file it came from, so there `--out` refuses any file that has exactly the bytes
   that were piped, and no other. So `sed … a.json | pollinizer plan - --out a.json` replaces a.json.
@@ -77,6 +86,7 @@
   different lengths, or an empty map. Names and codes are case-sensitive.
 - It's also refused for a bad count, or an unknown or repeated variety in its stock. A `null` for
   `stock` or for `count` is refused, and isn't taken for unlimited.
+- `prefer_own_row` is `true` or `false`. Any other value is refused, including `null`.
 - An order has commas in its number of trees, and none in what's left: `1,200 trees, 3800 left in stock`.
 - Reports count rows and spots from 1, and round distances up to a thousandth. The library counts from 0.
 - Other projects can't `stet add` the library, since this is a program and not a package. A caller
