@@ -10,6 +10,8 @@ pub data Description {
   tree_spacing: Distance,
   max_distance: Distance,
   min_shared_days: Days,
+  // Whether a donor in a tree's own row is named before a nearer one in another row.
+  prefer_own_row: Bool = false,
   varieties: List<Variety>,
   stock: Stock = none,
   // A line for each row, with a word for each spot: a variety's code for a cropping tree, `*` and a
@@ -20,6 +22,7 @@ pub data Description {
 Description is Json {
   is_saved = true
   null_is_none = false
+  omits_defaults = true
 }
 
 // What's wrong with a Description. Rows and spots count from 1 here, as the grower counts them.
@@ -72,6 +75,7 @@ pub fn Spot.variety(self) -> VarietyId? {
 pub type Orchard {
   pub readonly grid: Grid,
   pub readonly min_shared_days: Days,
+  pub readonly prefer_own_row: Bool,
   pub readonly varieties: List<Variety>,
   pub readonly stock: Stock,
   pub readonly rows: List<List<Spot>>,
@@ -99,13 +103,14 @@ spec fn is_donor_table(table: [List<Bool>], varieties: [Variety], min_shared_day
   }
 }
 
-// The orchard has the grower's own lengths, varieties and stock, and each spot is what the map
-// says.
+// The orchard has the grower's own lengths, settings, varieties and stock, and each spot is what
+// the map says.
 pub spec fn Orchard.is_described_by(self, description: Description) -> Bool {
   @grid.row_spacing == description.row_spacing
     and @grid.tree_spacing == description.tree_spacing
     and @grid.max_distance == description.max_distance
     and @min_shared_days == description.min_shared_days
+    and @prefer_own_row == description.prefer_own_row
     and @varieties == description.varieties
     and @stock == description.stock
     and spells_rows(description.map, @rows, description.varieties)
@@ -199,6 +204,7 @@ pub fn Orchard.new(description: Description) -> Orchard {
   Orchard {
     grid,
     min_shared_days: description.min_shared_days,
+    prefer_own_row: description.prefer_own_row,
     varieties: description.varieties,
     stock: description.stock,
     rows,
@@ -337,6 +343,7 @@ pub fn Orchard.wanted_varieties(self) -> List<VarietyId> {
 pub spec fn Orchard.only_gives_up_crops_of(self, earlier: Orchard) -> Bool {
   @grid == earlier.grid
     and @min_shared_days == earlier.min_shared_days
+    and @prefer_own_row == earlier.prefer_own_row
     and @varieties == earlier.varieties
     and every row in 0..@grid.row_count {
       every column in 0..@grid.column_count {
@@ -462,13 +469,14 @@ pub fn Orchard.word_for(self, spot: Spot) -> Text {
 
 // Returns a Description from which `Orchard.new` makes this orchard again.
 pub fn Orchard.describe(self) -> Description {
-  claim result.stock == @stock
+  claim result.stock == @stock and result.prefer_own_row == @prefer_own_row
 
   Description {
     row_spacing: @grid.row_spacing,
     tree_spacing: @grid.tree_spacing,
     max_distance: @grid.max_distance,
     min_shared_days: @min_shared_days,
+    prefer_own_row: @prefer_own_row,
     varieties: @varieties,
     stock: @stock,
     map: @map(),

@@ -63,9 +63,31 @@ test "a bad count is refused, and isn't taken for unlimited" {
   expect stock_refusal("null").starts_with(`"stock": `)
 }
 
-test "what's written reads back" (seed: u32) {
+fn own_row_setting(value: Str) -> Text { `"prefer_own_row": ` + value + `, "map"` }
+
+test "prefer_own_row is off unless it's true, and is saved only then" {
+  plain = decode(example)
+  expect not plain.prefer_own_row and not encode(plain).contains("prefer_own_row")
+  expect decode_with(`"map"`, own_row_setting("false")) == plain
+
+  hedgerows = decode_with(`"map"`, own_row_setting("true"))
+  expect hedgerows.prefer_own_row and encode(hedgerows).contains(`"prefer_own_row": true,`)
+}
+
+test "any other value for prefer_own_row is refused" {
+  expect refusal(`"map"`, own_row_setting("null")) == `"prefer_own_row": is null`
+  expect refusal(`"map"`, own_row_setting(each(`"yes"`, `"true"`, "0", "1", "[]", `{}`)))
+    == `"prefer_own_row": must be true or false`
+}
+
+test "a variety is saved in full, even where it has a default" {
+  saved = encode(Orchard.new(describe_apples(["G"])))
+  expect saved.contains(`"has_sterile_pollen": false`) and saved.contains(`"fertilizes": []`)
+}
+
+test "what's written reads back" (seed: u32, prefer_own_row: Bool) {
   for description in [random_description(seed, 4, 4), random_stocked_description(seed, 4, 4)] {
-    orchard = Orchard.new(description)
+    orchard = Orchard.new(Description { ..description, prefer_own_row })
     expect decode(encode(orchard)) == orchard
   }
 }
