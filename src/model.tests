@@ -73,10 +73,20 @@ fn Model.reason(self, tree: Tree) -> Reason {
   )
 }
 
+fn Model.named_donor(self, tree: Tree) -> Tree? {
+  donors = @donors(tree)
+  in_own_row = donors.filter(donor => donor.at.row == tree.at.row)
+  if @description.prefer_own_row and not in_own_row.is_empty() {
+    return in_own_row.min_by(donor => ((donor.at.column - tree.at.column).abs(), donor.at.column))
+  }
+
+  donors.min_by(donor => @squared_distance(tree, donor))
+}
+
 pub fn Model.survey(self) -> Survey {
   var survey = Survey { served: [], unserved: [] }
   for tree in @trees.filter(each => each.is_cropping) {
-    if @donors(tree).min_by(donor => @squared_distance(tree, donor)) is some(donor) {
+    if @named_donor(tree) is some(donor) {
       survey.served.push(Served { tree: tree.at, donor: donor.at })
     } else {
       survey.unserved.push(Unserved { tree: tree.at, reason: @reason(tree) })

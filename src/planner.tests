@@ -3,7 +3,7 @@ import ./grid { Distance, Length }
 import ./model { Model }
 import ./orchard { Description }
 import ./samples {
-  apple_orchard, at, orchard_of, random_description, random_mixed_description,
+  apple_orchard, at, orchard_of, preferring_own_row, random_description, random_mixed_description,
   random_stocked_description, with_stock,
 }
 import ./survey { Unserved }
@@ -109,6 +109,23 @@ test "a plan is truthful, loses no ground, and needs each of its new pollinizers
 
 test "so is one from a stock, which it keeps to" (seed: u32, effort: LowEffort) {
   expect_sound_plan(random_stocked_description(seed, 6, 7), effort)
+}
+
+test "prefer_own_row changes nothing in a plan but which donors are named" (
+  seed: u32,
+  effort: LowEffort,
+) {
+  for description in [
+    random_description(seed, 6, 7),
+    random_stocked_description(seed, 6, 7),
+    random_mixed_description(seed, 3, 5),
+  ] {
+    orchard = Orchard.new(description)
+    plain = plan(orchard, effort)
+    layout = preferring_own_row(plain.layout)
+    survey = Survey { ..plain.survey, served: Model.new(layout.describe()).survey().served }
+    expect plan(preferring_own_row(orchard), effort) == Plan { ..plain, layout, survey }
+  }
 }
 
 test "of two trees that need the same spot, one is reported" {

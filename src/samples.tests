@@ -77,6 +77,10 @@ pub fn with_stock(orchard: Orchard, entries: Str) -> Orchard {
   Orchard.new(Description { ..orchard.describe(), stock })
 }
 
+pub fn preferring_own_row(orchard: Orchard) -> Orchard {
+  Orchard.new(Description { ..orchard.describe(), prefer_own_row: true })
+}
+
 // Draws an orchard of up to four varieties, with any pairings, blooms, spacing and map.
 pub fn random_description(seed: u32, max_rows: Int, max_columns: Int) -> Description {
   var rng = random.new(seed)

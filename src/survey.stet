@@ -1,5 +1,5 @@
 // Checks a layout: names a donor for each cropping tree, or says why it has none.
-import ./grid { Grid, Position, is_before, is_in_order }
+import ./grid { Position, is_before, is_in_order }
 import ./orchard { Orchard, VarietyId }
 import ./reasons { Reason, explain }
 import ./varieties { can_pollinate }
@@ -29,18 +29,21 @@ pub spec fn serves(orchard: Orchard, donor: Position, tree: Position) -> Bool {
     )
 }
 
-// Of two that are equally near, the first in the map's order is preferred.
-spec fn is_preferred(grid: Grid, tree: Position, donor: Position, other: Position) -> Bool {
-  to_donor = grid.exact_squared_distance(donor, tree)
-  to_other = grid.exact_squared_distance(other, tree)
+// The tree's own row comes first, if the grower asked for that. Then the nearer is preferred, and
+// then the first in the map's order.
+spec fn is_preferred(orchard: Orchard, tree: Position, donor: Position, other: Position) -> Bool {
+  if orchard.prefer_own_row and (donor.row == tree.row) != (other.row == tree.row) {
+    return donor.row == tree.row
+  }
+
+  to_donor = orchard.grid.exact_squared_distance(donor, tree)
+  to_other = orchard.grid.exact_squared_distance(other, tree)
   to_donor < to_other or (to_donor == to_other and is_before(donor, other.row, other.column))
 }
 
-spec fn is_nearest_donor(orchard: Orchard, donor: Position, tree: Position) -> Bool {
+spec fn is_best_donor(orchard: Orchard, donor: Position, tree: Position) -> Bool {
   serves(orchard, donor, tree) and every other: Position {
-    if other != donor and serves(orchard, other, tree) {
-      is_preferred(orchard.grid, tree, donor, other)
-    }
+    if other != donor and serves(orchard, other, tree) { is_preferred(orchard, tree, donor, other) }
   }
 }
 
@@ -60,7 +63,7 @@ spec fn Survey.mentions(self, tree: Position) -> Bool {
 
 // Every entry is right, and no cropping tree before this spot in the map's order is left out.
 spec fn Survey.is_true_up_to(self, orchard: Orchard, row: Int, column: Int) -> Bool {
-  (every entry in @served { is_nearest_donor(orchard, entry.donor, entry.tree) })
+  (every entry in @served { is_best_donor(orchard, entry.donor, entry.tree) })
     and (every entry in @unserved { entry.is_true_of(orchard) })
     and every tree: Position {
       if is_cropping(orchard, tree) and is_before(tree, row, column) { @mentions(tree) }
@@ -78,23 +81,22 @@ pub spec fn Survey.is_true_of(self, orchard: Orchard) -> Bool {
     and @is_in_order_up_to(orchard.grid.row_count, 0)
 }
 
-// `nearest` is the best of the donors before this spot in the map's order, or none if there's none.
-spec fn is_nearest_up_to(
+// `best` is the best of the donors before this spot in the map's order, or none if there's none.
+spec fn is_best_up_to(
   orchard: Orchard,
-  nearest: Position?,
+  best: Position?,
   tree: Position,
   row: Int,
   column: Int,
 ) -> Bool {
-  (if nearest is some(donor) {
+  (if best is some(donor) {
     serves(orchard, donor, tree) and is_before(donor, row, column)
   } else {
     true
   })
     and every other: Position {
       if is_before(other, row, column) and serves(orchard, other, tree) {
-        nearest is some(donor)
-          and (other == donor or is_preferred(orchard.grid, tree, donor, other))
+        best is some(donor) and (other == donor or is_preferred(orchard, tree, donor, other))
       }
     }
 }
@@ -113,7 +115,7 @@ pub fn check(orchard: Orchard) -> Survey {
 
       tree = Position { row, column }
       :crop(receiver) = orchard.spot(tree) else continue
-      if nearest_donor(orchard, tree, receiver) is some(donor) {
+      if best_donor(orchard, tree, receiver) is some(donor) {
         survey.served.push(Served { tree, donor })
       } else {
         survey.unserved.push(Unserved { tree, reason: explain(orchard, tree, receiver) })
@@ -124,31 +126,36 @@ pub fn check(orchard: Orchard) -> Survey {
   survey
 }
 
-fn nearest_donor(orchard: Orchard, tree: Position, receiver: VarietyId) -> Position? {
+fn best_donor(orchard: Orchard, tree: Position, receiver: VarietyId) -> Position? {
   proved require orchard.grid.has(tree) and orchard.rows[tree.row][tree.column] == :crop(receiver)
   claim if result is some(donor) {
-    is_nearest_donor(orchard, donor, tree)
+    is_best_donor(orchard, donor, tree)
   } else {
     has_no_donor(orchard, tree)
   }
 
   window = orchard.grid.window(tree)
-  var nearest: Position? = none, least = 0
+  var best: Position? = none, least = (false, 0)
   for row in window.first_row..window.end_row {
-    invariant if nearest is some(at) { least == orchard.grid.exact_squared_distance(at, tree) }
+    invariant if best is some(at) {
+      least.0 == (orchard.prefer_own_row and at.row != tree.row)
+        and least.1 == orchard.grid.exact_squared_distance(at, tree)
+    }
 
     for column in window.first_column..window.end_column {
-      invariant is_nearest_up_to(orchard, nearest, tree, row, column)
+      invariant is_best_up_to(orchard, best, tree, row, column)
 
       donor = Position { row, column }
       giver = orchard.spot(donor).variety() else continue
       if donor == tree or not orchard.suits(giver, receiver) { continue }
       squared = orchard.grid.squared_distance(donor, tree) else continue
-      if nearest is none or squared < least { (nearest, least) = (donor, squared) }
+      is_second_choice = orchard.prefer_own_row and row != tree.row
+      rank = (is_second_choice, squared)
+      if best is none or rank < least { (best, least) = (donor, rank) }
     }
   }
 
-  nearest
+  best
 }
 
 // A grower who is told that the layout is full has no tree that will go without a donor.

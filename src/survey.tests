@@ -1,5 +1,7 @@
+import ./grid { Distance }
 import ./model { Model }
-import ./samples { apple_orchard, at, describe_apples, random_description }
+import ./orchard { Description }
+import ./samples { apple_orchard, at, describe_apples, preferring_own_row, random_description }
 
 fn unserved_trees(take map: List<Text>) -> List<Position> {
   check(apple_orchard(map)).unserved.map(entry => entry.tree)
@@ -38,7 +40,34 @@ test "a tree is not its own donor, even if its variety fertilizes itself" {
     == [Unserved { tree: at(0, 3), reason: :isolated }]
 }
 
+// Returns the donor that's named for the map's first served tree, with `prefer_own_row`.
+fn hedgerow_donor(take map: List<Text>, max_distance: Distance) -> Position? {
+  check(preferring_own_row(apple_orchard(map, max_distance))).served.first()?.donor
+}
+
+test "with prefer_own_row, a donor in the row is named before a nearer one in another" {
+  row = each("G . . *C", "G . . C")
+  expect hedgerow_donor(["*C . . .", row, "*C . . ."], 3) == at(1, 3)
+}
+
+test "within the row, it's the nearest, and the lower spot of two that tie" {
+  expect hedgerow_donor([". . . *C . .", "*C . . G . *C"], 3) == at(1, 5)
+  expect hedgerow_donor([". . *C . .", "*C . G . *C"], 3) == at(1, 0)
+}
+
+test "if nothing in the row suits the tree, it's the nearest, however many rows away" {
+  expect hedgerow_donor(["G *J *R", ". . *C", "*C . ."], 3) == at(2, 0)
+  expect hedgerow_donor(["*C", "G", "*C"], 3) == at(0, 0)
+}
+
+test "a tree that's out of reach is no donor, even in the same row" {
+  expect hedgerow_donor(["G . . *C", "*C . . ."], 2.999) == at(1, 0)
+  expect hedgerow_donor(["G . . *C"], 2.999) is none
+}
+
 test "donors and reasons match the model" (seed: u32) {
-  description = random_description(seed, 6, 7)
-  expect check(Orchard.new(description)) == Model.new(description).survey()
+  for prefer_own_row in [false, true] {
+    description = Description { ..random_description(seed, 6, 7), prefer_own_row }
+    expect check(Orchard.new(description)) == Model.new(description).survey()
+  }
 }
