@@ -165,5 +165,11 @@ fn summarize(orchard: Orchard, survey: Survey) -> Text {
     "Unserved: {survey.unserved.size} of {cropping.with_noun("cropping tree", "cropping trees")}."
   }
 
-  "Pollinizers: {pollinizers} of {usable.with_noun("usable spot", "usable spots")}.\n{verdict}\n"
+  var text = "Pollinizers: {pollinizers} of {usable.with_noun("usable spot", "usable spots")}.\n"
+  if orchard.prefer_own_row {
+    served = survey.served.size.with_noun("served tree", "served trees")
+    text.add("Donor in another row: {survey.count_crossings()} of {served}.\n")
+  }
+
+  "{text}{verdict}\n"
 }

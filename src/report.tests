@@ -1,5 +1,5 @@
 import ./planner { plan }
-import ./samples { apple_orchard, orchard_of, with_stock }
+import ./samples { apple_orchard, orchard_of, preferring_own_row, random_description, with_stock }
 import ./survey { check }
 
 fn report_on(take map: List<Text>) -> Text {
@@ -45,6 +45,39 @@ test "a full layout has no list of unserved trees" {
     "\n\nPollinizers: 1 of 2 usable spots.\nEvery cropping tree has a donor.\n"
   )
   expect not report.contains("Unserved")
+}
+
+fn hedgerow_report(orchard: Orchard) -> Text {
+  hedgerows = preferring_own_row(orchard)
+  describe(hedgerows, check(hedgerows))
+}
+
+test "with prefer_own_row, the donors in another row are counted after the pollinizers" {
+  expect hedgerow_report(apple_orchard(["*C G G", "G . ."])).ends_with("""
+    Pollinizers: 1 of 4 usable spots.
+    Donor in another row: 1 of 2 served trees.
+    Unserved: 1 of 3 cropping trees.
+
+    """)
+}
+
+test "that line's numbers and plural are written like those of the pollinizers" {
+  expect hedgerow_report(apple_orchard(["G"])).contains("row: 0 of 0 served trees.\n")
+  expect hedgerow_report(apple_orchard(["G *C"])).contains("row: 0 of 1 served tree.\n")
+  expect hedgerow_report(apple_orchard(["G ".repeat(1200), "*C ".repeat(1200)]))
+    .contains("1200 of 2,400 usable spots.\nDonor in another row: 1200 of 1,200 served trees.\n")
+}
+
+test "that line agrees with the printed list of donors" (seed: u32) {
+  lines = hedgerow_report(Orchard.new(random_description(seed, 6, 7))).lines()
+  donors = lines.filter(line => line.ends_with("of shared bloom)"))
+  crossings = donors.count(line => {
+    [_, tree, donor] = line.split_text(" at row ").list() else panic("a line names two trees")
+    tree.cut(',').0 != donor.cut(',').0
+  })
+
+  served = donors.size.with_noun("served tree", "served trees")
+  expect lines.has("Donor in another row: {crossings} of {served}.")
 }
 
 test "a plan says so if it had no spot for a donor" {

@@ -104,6 +104,11 @@ spec fn is_best_up_to(
 // Whether every cropping tree has a donor.
 pub fn Survey.is_full(self) -> Bool { @unserved.is_empty() }
 
+// Counts the served trees whose named donor is in another row.
+pub fn Survey.count_crossings(self) -> Int {
+  @served.count(entry => entry.donor.row != entry.tree.row)
+}
+
 pub fn check(orchard: Orchard) -> Survey {
   claim result.is_true_of(orchard)
 
