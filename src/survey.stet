@@ -178,3 +178,26 @@ pub proof fn no_donor_is_useless(orchard: Orchard, survey: Survey, entry: Served
     and not orchard.varieties[giver].has_sterile_pollen
     and orchard.varieties[giver].fertilizes.has(orchard.varieties[receiver].name)
 }
+
+// A grower who prefers a tree's own row isn't told that it depends on bees crossing, if any tree in
+// that row serves it.
+pub proof fn no_crossing_is_needless(orchard: Orchard, survey: Survey, entry: Served) {
+  require orchard.prefer_own_row, survey.is_true_of(orchard), survey.served.has(entry)
+  claim (entry.donor.row == entry.tree.row) == any other: Position {
+    other.row == entry.tree.row and serves(orchard, other, entry.tree)
+  }
+}
+
+// A tree that's served is never reported as unserved because `prefer_own_row` was changed.
+pub proof fn own_row_costs_no_tree_its_donor(
+  orchard: Orchard,
+  survey: Survey,
+  changed: Orchard,
+  changed_survey: Survey,
+  entry: Served,
+) {
+  require changed.grid == orchard.grid, changed.min_shared_days == orchard.min_shared_days
+  require changed.varieties == orchard.varieties, changed.rows == orchard.rows
+  require survey.is_true_of(orchard), changed_survey.is_true_of(changed), survey.served.has(entry)
+  claim changed_survey.served.any(other => other.tree == entry.tree)
+}
