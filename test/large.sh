@@ -28,3 +28,17 @@ echo "$pollinizers pollinizers"
 [ "$pollinizers" -le 580 ]
 [ "$(grep -c 'of shared bloom)$' planned.txt)" -eq $((99750 - pollinizers)) ]
 [ "$(grep -c ' in place of ' planned.txt)" -eq "$pollinizers" ]
+
+# With prefer_own_row, only the named donors, their count and the saved setting differ.
+sed '1s/{/{"prefer_own_row": true, /' farm.json > hedgerows.json
+"$PROGRAM" plan hedgerows.json --out own_row.json > own_row.txt
+grep -v '"prefer_own_row": true,' own_row.json | cmp - planned.json
+grep -v 'of shared bloom)$' planned.txt > rest.txt
+grep -v -e 'of shared bloom)$' -e '^Donor in another row: ' own_row.txt | cmp - rest.txt
+
+# In a donor's line, the tree's row is the 4th word and its donor's is the 10th.
+counts=$(awk '/of shared bloom\)$/ { served++; crossings += ($4 != $10) }
+  END { print crossings " of " served }' own_row.txt)
+echo "$counts have a donor in another row"
+line=$(grep '^Donor in another row: ' own_row.txt | tr -d ,)
+[ "$line" = "Donor in another row: $counts served trees." ]
