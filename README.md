@@ -55,6 +55,7 @@ It's JSON, as in [examples/apples.json](examples/apples.json).
 | `row_spacing`, `tree_spacing` | The distance from one row to the next, and between spots along a row |
 | `max_distance` | The farthest useful distance, in a straight line |
 | `min_shared_days` | The fewest days of shared bloom |
+| `prefer_own_row` | Optional. If it's `true`, a donor in a tree's own row is named first |
 | `varieties` | Each has a `name`, a one-word `code`, and a `bloom` with its `first` and `last` dates. `fertilizes` names the varieties that **its pollen** can fertilize. `"has_sterile_pollen": true` overrides that list |
 | `stock` | Optional. What the nursery can supply, most wanted first |
 | `map` | A line for each row, and a word for each spot: `G` is a cropping tree with the code G, `*G` is a pollinizer, and `.` is unusable |
@@ -73,6 +74,13 @@ then serves as many trees as it can, with as few pollinizers as it can, and repo
 doesn't give up their spots to shorten that list. But it does serve any tree that the stock can,
 even where that takes another tree's spot and so adds no crop.
 
+The report names each tree's nearest donor. In hedgerows, where bees seldom cross to the next row,
+set `"prefer_own_row": true`. It then names the nearest donor in the tree's own row, if there's one
+within `max_distance`, and otherwise the nearest in another row. A line after `Pollinizers:` says
+how many trees depend on bees crossing. The setting doesn't change what a plan orders or plants.
+
+    Donor in another row: 3 of 8 served trees.
+
 ## The library
 
 The library is everything in src/ but main.stet, and it does no input or output.
@@ -83,6 +91,7 @@ The library is everything in src/ but main.stet, and it does no input or output.
 | `orchard.Orchard.new(description)` | Makes an orchard from the fields above, or fails with a `Problem` |
 | `planner.plan(orchard)` | Returns a `Plan`, which has the new `layout` with the stock that's left, its `survey`, the `order` and the `plantings` |
 | `survey.check(orchard)` | Returns a `Survey`: the `served` trees with their donors, and the `unserved` ones with reasons |
+| `Survey.count_crossings()` | Counts the served trees whose named donor is in another row |
 | `orchard_file.decode`, `orchard_file.encode` | Read and write the JSON |
 | `report.describe`, `report.describe_plan` | Word what the command prints |
 
@@ -98,11 +107,14 @@ while the stock lasts, and gives back any that no tree needs.
 Proved, for every call that returns:
 - `Orchard.new` refuses a description exactly when a name, a code or a variety in stock is repeated,
   a pairing, the stock or the map names no listed variety, or the map is empty or uneven. Otherwise
-  the orchard has the grower's own lengths, days, varieties and stock, and each spot is what its
-  word in the map says.
+  the orchard has the grower's own lengths, days, varieties, stock and `prefer_own_row`, and each
+  spot is what its word in the map says.
 - Each named donor is another tree within the farthest useful distance. Its variety is listed as
   fertilizing the tree's, in that direction, its pollen isn't sterile, and the two bloom together
   for long enough. It's the nearest such tree, and the first in the map's order if some tie.
+  With `prefer_own_row`, it's chosen that way from those in the tree's own row, and from the others
+  only if that row has none.
+- In a given layout, `prefer_own_row` doesn't change which trees are served.
 - Every cropping tree is listed just once, as served or as unserved, so a layout that's called full
   leaves none out.
 - A tree is listed as unserved only if no tree in that layout serves it. Its `Reason` is true. One
@@ -137,11 +149,14 @@ Only tested:
 - No group of new pollinizers only stands in for each other's crops, as when two unserved trees
   trade places. On small orchards, every group is tried. The search gives up after 64 steps from
   each pollinizer, so it could miss a long or tangled group.
+- `prefer_own_row` doesn't change what a plan orders or where it plants it.
+- The `Donor in another row` line agrees with the printed list of donors.
 - Which `Problem` a bad description gets.
-- Reading and writing the JSON, including the saved stock and the refusal of a bad count.
+- Reading and writing the JSON, including the saved stock and `prefer_own_row`, and the refusal of a
+  bad count or setting.
 - The report's words, the exit codes, and that `--out` doesn't overwrite the input.
 
 The tests also compare surveys and plans with a slow model on random orchards, and test/needed.sh
 audits plans of up to 40,000 spots at the default effort. test/stock.sh audits the order, the
 planting list and the saved stock for 100,000, and test/short.sh the size of an order from short
-stock for 120,000.
+stock for 120,000. test/large.sh compares plans of 100,000 with and without `prefer_own_row`.
