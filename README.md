@@ -111,14 +111,15 @@ Proved, for every call that returns:
   spot is what its word in the map says.
 - Each named donor is another tree within the farthest useful distance. Its variety is listed as
   fertilizing the tree's, in that direction, its pollen isn't sterile, and the two bloom together
-  for long enough. It's the nearest such tree, and the first in the map's order if some tie.
-  With `prefer_own_row`, it's chosen that way from those in the tree's own row, and from the others
-  only if that row has none.
+  for long enough.
+- Of the trees that could be its donor, the nearest is named, and the first in the map's order if
+  some tie. With `prefer_own_row`, those in the tree's own row come before all others.
 - In a given layout, `prefer_own_row` doesn't change which trees are served.
 - Every cropping tree is listed just once, as served or as unserved, so a layout that's called full
   leaves none out.
-- A tree is listed as unserved only if no tree in that layout serves it. Its `Reason` is true. One
-  that lists varieties names all that it should, each with what's really in the way.
+- A tree is listed as unserved only if no tree in that layout serves it. Its `Reason` is true. A
+  reason that lists varieties has every one in the tree's reach or, if no variety suits the tree,
+  every one that's listed as fertilizing it. It says truly why each is no donor.
 - A plan changes the orchard only by turning cropping spots into pollinizers, and lowering its stock.
 - A plan plants no more of a variety than the stock has, and none that's left out.
 - The layout's stock has the same entries in the same order, with each count lowered by just what
@@ -126,26 +127,31 @@ Proved, for every call that returns:
 - The plantings are exactly the spots that changed, in the map's order, each with its pollinizer and
   the crop that it replaced. The order has one line for each variety that's planted, most wanted
   first, with how many were planted and what's left.
-- Each new pollinizer is the only donor of some cropping tree, which the crop that it replaced
-  wouldn't have served.
+- Each new pollinizer is the only donor of some cropping tree. The crop that it replaced wouldn't
+  have served that tree.
 
 The proofs begin at a `Description`, and end at a `Survey` or a `Plan`. They hold whatever the search
 proposes, so they'd also hold of a search that planted nothing, or that left more trees unserved
 than there were before. They don't say that a call ends or never panics.
 
-Checked on every call: the search proposes only varieties that are listed.
+Checked on every call: the search proposes only varieties that are in `varieties`.
 
 Only tested:
 - The search does well. It matches an exhaustive search on some 300 orchards of up to six spots, and
   reaches or comes close to the known minimum on plain blocks. It can still give up more crops or
   spots than needed, or miss a full layout that exists.
-- Short stock serves the most trees with the fewest pollinizers, so none is ordered merely to shorten
-  the list of unserved trees. A scarce variety goes where no other will do. That matches an
-  exhaustive search on 400 orchards of up to seven spots, and is tried on a few large ones. Here too
-  the search can miss the best layout. If it misses the only full one, it takes the stock for short.
-- Short stock leaves no tree unserved that a tree left in stock could serve at no cost in crop.
+- Short stock serves the most trees with the fewest pollinizers, and a scarce variety goes where no
+  other will do. That matches an exhaustive search on 400 orchards of up to seven spots, and is tried
+  on a few large ones. Here too the search can miss the best layout. If it misses the only full one,
+  it treats the stock as short.
+- With short stock, no tree is ordered merely to shorten the list of unserved ones. This can fail
+  when a count runs out: see the bug in [REVIEWS.md](REVIEWS.md).
+- Short stock leaves no tree unserved that one more tree from stock could serve at no cost in crop,
+  unless that would take the only donor from as many trees as it served.
 - No variety is planted where a more wanted one, with trees left, would do as well on that spot.
-- A plan leaves no more trees unserved than there were before, though they may be other trees.
+  [NOTES.md](NOTES.md) says what counts as doing as well.
+- A plan leaves no more trees unserved than there were before, though they may be other trees. It
+  may still serve fewer than before, since it gives up spots.
 - No group of new pollinizers only stands in for each other's crops, as when two unserved trees
   trade places. On small orchards, every group is tried. The search gives up after 64 steps from
   each pollinizer, so it could miss a long or tangled group.
