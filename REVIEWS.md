@@ -64,3 +64,72 @@ NOTES.md allows each of these, but they could hurt a grower.
   and codes, and the edges of lengths, dates, counts and shared bloom. A code may begin with `!`,
   and its trees then look unserved in the map, though the lists are right.
 - `--out` through symbolic and hard links, standard input and pipes, and output that's full or closed.
+
+## 2027-01-07, of b9132e4
+One more bug was found, again against rule 9, but with no count in the stock. The bug above is still
+open, since the code hasn't changed.
+
+### Bug: with a variety left out of stock, a plan can order many extra trees and serve fewer
+Run `plan` on this. The Galas serve all 14 Jonagolds, each from straight across the alley, and have
+no donor themselves. Only Manchurian is in stock, and it doesn't suit Jonagold.
+
+    {"row_spacing": 5, "tree_spacing": 2, "max_distance": 5, "min_shared_days": 3,
+     "varieties": [
+      {"name": "Gala", "code": "G", "bloom": {"first": "2027-04-14", "last": "2027-04-24"},
+       "fertilizes": ["Jonagold"]},
+      {"name": "Jonagold", "code": "J", "bloom": {"first": "2027-04-14", "last": "2027-04-24"}},
+      {"name": "Manchurian", "code": "M", "bloom": {"first": "2027-04-14", "last": "2027-04-24"},
+       "fertilizes": ["Gala"]}],
+     "stock": [{"variety": "Manchurian"}],
+     "map": ["J J J J J J J", "G G G G G G G", "J J J J J J J"]}
+
+**The right answer** orders three trees, serves 16, reports two Jonagolds and exits with 1. The
+program gives just that if Manchurian has a count of 6. The stock is short as NOTES.md defines it,
+since Jonagolds' spots go "to another's donor, for want of stock": with Gala in stock too, four trees
+make a full layout that serves 17. So rule 9 applies.
+
+**The program** takes out seven served Jonagolds and orders seven Manchurians, to serve 14, as many
+as before. It says "Every cropping tree has a donor" and exits with 0. Nothing says that the stock
+fell short. An effort of 10,000 does the same.
+
+It grows with the orchard. Here the map is those three rows four times over, each 30 spots long, and
+240 trees are served before any plan.
+
+| Stock | Order | Served | Exit code |
+|-|-|-|-|
+| 119 Manchurians | 24 trees | 288 | 1 |
+| 120 Manchurians, or unlimited | 120 trees | 240 | 0 |
+| Unlimited Manchurians and Galas | 52 trees | 308 | 0 |
+
+With trees 1 apart, it orders 120 to serve 240, where 12 serve 324. The large cases that I saw all
+had a reach that takes in just one tree of the next row.
+
+NOTES.md also says that a missing variety doesn't make the stock short "if its trees are already
+served", which can be read as allowing this. I count it as a bug all the same: those trees don't stay
+served, and no grower would want five times the order for a smaller crop. The README says only that
+rule 9 can fail when a count runs out.
+
+### For the owner to decide
+- **A line break inside a row of the map is taken for a space.** With the varieties above, rows 5
+  apart, trees 1 apart and a reach of 1, `check` calls `["G *M\nG ."]` one row of four, and full.
+  As two rows, the second Gala is unserved. Only the printed map shows the slip.
+- **A stock that's just enough can be treated as short on a very large orchard,** as the README
+  allows. On 300 separate rows of 1,001 with a reach of 100 spots, 1,500 donors can serve every
+  tree. With that count, the plan leaves 858 unserved and says that none is left in stock.
+
+### What was tried
+- 8,000 orchards of up to 288 spots, at efforts of 0, 1 and 100, against a separate model. None
+  panicked, left more unserved than before, or ordered more when its saved plan was planned again.
+- 20,000 small orchards with stock, each also planned without it, and with a far-off pair of trees
+  that makes it short. That found the bug. In none would one more tree have added crop. Three had a
+  more wanted variety that fit a spot, and each looks like an exception that NOTES.md gives. Four
+  saved plans ordered more when they were planned again.
+- 8,000 orchards with the stock's order reversed: that never changed how many were served or planted.
+- Known answers: 200 blocks repeated up to 5,000 times with just enough stock, and 90 sets of separate
+  rows. Five of the 146 full blocks lost their full layout, and the worst served 2% fewer.
+- Speed: 500 orchards of up to 100,000 spots with up to about 2,000 in reach, and 260 of 500,000
+  spots, each took under 10 s. Filling two gaps in a million spots with 300 varieties took 11 s.
+- Numbers as text or with exponents, the largest count, years 0 and 9999, and codes with quotes,
+  accents or emoji. Each was refused, or was saved and checked again with the same donors.
+- `--out` to a folder, a missing folder, a device and other spellings of the input's path, and the
+  command piped into itself. None lost the input.
