@@ -781,3 +781,182 @@ test "a prefer_own_row that isn't true or false is bad input" with scenarios {
     }
   })
 }
+
+// Manchurian suits Gala, and Gala suits Jonagold.
+fn jonagolds_and_galas() -> List<Text> {
+  [
+    variety_json("Gala", 14, 24, `["Jonagold"]`),
+    variety_json("Jonagold", 14, 24, "[]"),
+    variety_json("Manchurian", 14, 24, `["Gala"]`),
+  ]
+}
+
+// Each crop has a donor of its own.
+fn gravensteins_and_romes() -> List<Text> {
+  [
+    variety_json("Gravenstein", 14, 24, "[]"),
+    variety_json("Rome", 14, 24, "[]"),
+    variety_json("Snowdrift", 14, 24, `["Rome"]`),
+    variety_json("Manchurian", 14, 24, `["Gravenstein"]`),
+  ]
+}
+
+// The rows are 5 apart. `fields` has the rest of the orchard's JSON.
+fn with_wide_alleys(varieties: [Text], fields: Str, map: Str, scene: fn()) {
+  var source = `{"row_spacing": 5, "min_shared_days": 3, ` + fields
+  source.add(`, "varieties": [` + varieties.join(", ") + `], "map": ` + map + "}")
+  scenarios.run(main, autostart: false, files: [("in", source[..])], scene)
+}
+
+test "served trees aren't taken out for want of a variety that's left out" with scenarios {
+  fields = `"tree_spacing": 2, "max_distance": 5, "stock": [{"variety": "Manchurian"}]`
+  with_wide_alleys(jonagolds_and_galas(), fields, `["J J J . J", "G G G . G", "J J J . J"]`, () => {
+    report = """
+      Donors
+      Jonagold at row 1, spot 1: Gala at row 2, spot 1 (5 away, 11 days of shared bloom)
+      Jonagold at row 1, spot 2: Gala at row 2, spot 2 (5 away, 11 days of shared bloom)
+      Jonagold at row 1, spot 5: Gala at row 2, spot 5 (5 away, 11 days of shared bloom)
+      Gala at row 2, spot 1: Manchurian at row 2, spot 3 (4 away, 11 days of shared bloom)
+      Gala at row 2, spot 2: Manchurian at row 2, spot 3 (2 away, 11 days of shared bloom)
+      Gala at row 2, spot 5: Manchurian at row 2, spot 3 (4 away, 11 days of shared bloom)
+      Jonagold at row 3, spot 1: Gala at row 2, spot 1 (5 away, 11 days of shared bloom)
+      Jonagold at row 3, spot 2: Gala at row 2, spot 2 (5 away, 11 days of shared bloom)
+      Jonagold at row 3, spot 5: Gala at row 2, spot 5 (5 away, 11 days of shared bloom)
+
+      Layout (* pollinizer, . unusable, ! unserved)
+          1   2   3   4   5
+      1   J   J  !J   .   J
+      2   G   G  *M   .   G
+      3   J   J  !J   .   J
+
+      Variety     Code  Cropping  Pollinizers
+      Gala        G            3            0
+      Jonagold    J            8            0
+      Manchurian  M            0            1
+
+      Order
+      Manchurian: 1 tree
+
+      Planting
+      Row 2, spot 3: Manchurian in place of Gala
+
+      Unserved
+      Jonagold at row 1, spot 3: there is no Gala in reach, and Jonagold can't fertilize it; Manchurian can't fertilize it. None that suits it is left in stock.
+      Jonagold at row 3, spot 3: there is no Gala in reach, and Jonagold can't fertilize it; Manchurian can't fertilize it. None that suits it is left in stock.
+
+      Pollinizers: 1 of 12 usable spots.
+      Unserved: 2 of 11 cropping trees.
+      No full layout was found.
+
+      """
+    expect run_command("plan in") == CommandResult { exit_code: 1, stdout: report }
+  })
+}
+
+test "nor are they when the count is just enough to take them out" with scenarios {
+  stock = `"stock": [{"variety": "Manchurian", "count": 10}]`
+  map = `["J J J J J J J J J J", "G G G G G G G G G G", "J J J J J J J J J J"]`
+  fields = `"tree_spacing": 2, "max_distance": 5, ` + stock
+  with_wide_alleys(jonagolds_and_galas(), fields, map, () => {
+    report = """
+      Donors
+      Jonagold at row 1, spot 1: Gala at row 2, spot 1 (5 away, 11 days of shared bloom)
+      Jonagold at row 1, spot 2: Gala at row 2, spot 2 (5 away, 11 days of shared bloom)
+      Jonagold at row 1, spot 4: Gala at row 2, spot 4 (5 away, 11 days of shared bloom)
+      Jonagold at row 1, spot 5: Gala at row 2, spot 5 (5 away, 11 days of shared bloom)
+      Jonagold at row 1, spot 6: Gala at row 2, spot 6 (5 away, 11 days of shared bloom)
+      Jonagold at row 1, spot 7: Gala at row 2, spot 7 (5 away, 11 days of shared bloom)
+      Jonagold at row 1, spot 9: Gala at row 2, spot 9 (5 away, 11 days of shared bloom)
+      Jonagold at row 1, spot 10: Gala at row 2, spot 10 (5 away, 11 days of shared bloom)
+      Gala at row 2, spot 1: Manchurian at row 2, spot 3 (4 away, 11 days of shared bloom)
+      Gala at row 2, spot 2: Manchurian at row 2, spot 3 (2 away, 11 days of shared bloom)
+      Gala at row 2, spot 4: Manchurian at row 2, spot 3 (2 away, 11 days of shared bloom)
+      Gala at row 2, spot 5: Manchurian at row 2, spot 3 (4 away, 11 days of shared bloom)
+      Gala at row 2, spot 6: Manchurian at row 2, spot 8 (4 away, 11 days of shared bloom)
+      Gala at row 2, spot 7: Manchurian at row 2, spot 8 (2 away, 11 days of shared bloom)
+      Gala at row 2, spot 9: Manchurian at row 2, spot 8 (2 away, 11 days of shared bloom)
+      Gala at row 2, spot 10: Manchurian at row 2, spot 8 (4 away, 11 days of shared bloom)
+      Jonagold at row 3, spot 1: Gala at row 2, spot 1 (5 away, 11 days of shared bloom)
+      Jonagold at row 3, spot 2: Gala at row 2, spot 2 (5 away, 11 days of shared bloom)
+      Jonagold at row 3, spot 4: Gala at row 2, spot 4 (5 away, 11 days of shared bloom)
+      Jonagold at row 3, spot 5: Gala at row 2, spot 5 (5 away, 11 days of shared bloom)
+      Jonagold at row 3, spot 6: Gala at row 2, spot 6 (5 away, 11 days of shared bloom)
+      Jonagold at row 3, spot 7: Gala at row 2, spot 7 (5 away, 11 days of shared bloom)
+      Jonagold at row 3, spot 9: Gala at row 2, spot 9 (5 away, 11 days of shared bloom)
+      Jonagold at row 3, spot 10: Gala at row 2, spot 10 (5 away, 11 days of shared bloom)
+
+      Layout (* pollinizer, . unusable, ! unserved)
+          1   2   3   4   5   6   7   8   9  10
+      1   J   J  !J   J   J   J   J  !J   J   J
+      2   G   G  *M   G   G   G   G  *M   G   G
+      3   J   J  !J   J   J   J   J  !J   J   J
+
+      Variety     Code  Cropping  Pollinizers
+      Gala        G            8            0
+      Jonagold    J           20            0
+      Manchurian  M            0            2
+
+      Order
+      Manchurian: 2 trees, 8 left in stock
+
+      Planting
+      Row 2, spot 3: Manchurian in place of Gala
+      Row 2, spot 8: Manchurian in place of Gala
+
+      Unserved
+      Jonagold at row 1, spot 3: there is no Gala in reach, and Jonagold can't fertilize it; Manchurian can't fertilize it. None that suits it is left in stock.
+      Jonagold at row 1, spot 8: there is no Gala in reach, and Jonagold can't fertilize it; Manchurian can't fertilize it. None that suits it is left in stock.
+      Jonagold at row 3, spot 3: there is no Gala in reach, and Jonagold can't fertilize it; Manchurian can't fertilize it. None that suits it is left in stock.
+      Jonagold at row 3, spot 8: there is no Gala in reach, and Jonagold can't fertilize it; Manchurian can't fertilize it. None that suits it is left in stock.
+
+      Pollinizers: 2 of 30 usable spots.
+      Unserved: 4 of 28 cropping trees.
+      No full layout was found.
+
+      """
+    expect run_command("plan in") == CommandResult { exit_code: 1, stdout: report }
+  })
+}
+
+test "a tree whose donor has run out is reported, and not taken out" with scenarios {
+  stock = `"stock": [{"variety": "Snowdrift", "count": 1}, {"variety": "Manchurian"}]`
+  fields = `"tree_spacing": 1, "max_distance": 2, ` + stock
+  with_wide_alleys(gravensteins_and_romes(), fields, `["R G G G G G . . R . R . R"]`, () => {
+    report = """
+      Donors
+      Gravenstein at row 1, spot 2: Manchurian at row 1, spot 4 (2 away, 11 days of shared bloom)
+      Gravenstein at row 1, spot 3: Manchurian at row 1, spot 4 (1 away, 11 days of shared bloom)
+      Gravenstein at row 1, spot 5: Manchurian at row 1, spot 4 (1 away, 11 days of shared bloom)
+      Gravenstein at row 1, spot 6: Manchurian at row 1, spot 4 (2 away, 11 days of shared bloom)
+      Rome at row 1, spot 9: Snowdrift at row 1, spot 11 (2 away, 11 days of shared bloom)
+      Rome at row 1, spot 13: Snowdrift at row 1, spot 11 (2 away, 11 days of shared bloom)
+
+      Layout (* pollinizer, . unusable, ! unserved)
+          1   2   3   4   5   6   7   8   9  10  11  12  13
+      1  !R   G   G  *M   G   G   .   .   R   .  *S   .   R
+
+      Variety      Code  Cropping  Pollinizers
+      Gravenstein  G            4            0
+      Rome         R            3            0
+      Snowdrift    S            0            1
+      Manchurian   M            0            1
+
+      Order
+      Snowdrift: 1 tree, 0 left in stock
+      Manchurian: 1 tree
+
+      Planting
+      Row 1, spot 4: Manchurian in place of Gravenstein
+      Row 1, spot 11: Snowdrift in place of Rome
+
+      Unserved
+      Rome at row 1, spot 1: there is no Snowdrift in reach, and Gravenstein can't fertilize it. None that suits it is left in stock.
+
+      Pollinizers: 2 of 9 usable spots.
+      Unserved: 1 of 7 cropping trees.
+      No full layout was found.
+
+      """
+    expect run_command("plan in") == CommandResult { exit_code: 1, stdout: report }
+  })
+}

@@ -400,3 +400,36 @@ test "a block whose count runs out isn't filled up with the other variety" {
   expect result.survey.served.size >= 276
   expect result.plantings.size <= 20
 }
+
+// The rows are 5 apart. Returns how many trees are ordered, how many are served and how many
+// aren't.
+fn tally_rows(
+  orchard: Orchard,
+  tree_spacing: Distance,
+  max_distance: Distance,
+  stock: Str,
+) -> (Int, Int, Int) {
+  description = with_stock(orchard, stock).describe()
+  result =
+    plan(Orchard.new(Description { ..description, row_spacing: 5, tree_spacing, max_distance }), 10)
+  (result.plantings.size, result.survey.served.size, result.survey.unserved.size)
+}
+
+// Each J's only donor is the G straight across the alley. An M on a J's spot serves one G.
+test "a block that's served across the alleys isn't cleared for want of its donor" {
+  orchard = orchard_of("M>G G>J", List.filled_by(12, row => ["J ", "G ", "J "][row % 3].repeat(30)))
+  expect tally_rows(orchard, 2, 5, each("M", "M:119", "M:120", "M G:0")) == (24, 288, 48)
+}
+
+// Each R needs an S of its own, and one M is enough for a row's Gs.
+test "one more of a scarce variety adds just that tree to the order" {
+  orchard = orchard_of("S>R M>G", List.filled(100, "R G G G G G"))
+  count = each(19, 20, 70, 99, 100)
+  expect tally_rows(orchard, 1, 2, "S:{count} M") == (100 + count, 400, 100 - count)
+}
+
+// Without a stock, the search may take out the lone R, and then it plants just one S.
+test "a count is short whichever way the row runs" {
+  row = each("R G G G G G . . R R R", "R R R . . G G G G G R")
+  expect tally_rows(orchard_of("S>R M>G", [row]), 1, 2, "S:1 M") == (2, 6, 1)
+}
