@@ -224,11 +224,15 @@ fn Model.count_served(self) -> Int {
 // Whether a tree that's left in stock could be planted, with no needless pollinizers, so that more
 // of the trees on other spots are served.
 pub fn Model.could_serve_more(self, map: Model) -> Bool {
-  served = @count_served()
   @next_plantings(map).any(((index, changed)) => {
-    was_served = @trees[index].is_cropping and not @donors(@trees[index]).is_empty()
-    changed.count_served() > served - Int(was_served) and not changed.has_needless_group(map)
+    @serves_more_with(changed, index) and not changed.has_needless_group(map)
   })
+}
+
+// Whether `changed` serves more of the trees on other spots than the one at `index`.
+fn Model.serves_more_with(self, changed: Model, index: Size) -> Bool {
+  was_served = @trees[index].is_cropping and not @donors(@trees[index]).is_empty()
+  changed.count_served() > @count_served() - Int(was_served)
 }
 
 // Whether more trees could be served, but only by a planting that adds no crop.
@@ -260,7 +264,59 @@ pub fn Model.aims(self) -> Aims {
   if @description.stock is none { return :enough_stock }
   is_short = @lacks_a_donor_outright()
     or @best_possible(:enough_stock).0 > @without_stock().best_possible(:enough_stock).0
+    or @hides_a_shortage()
   if is_short { :short_stock } else { :enough_stock }
+}
+
+// Whether the fullest layouts all take out a tree for want of stock, while another layout makes
+// better use of the stock, and reports a tree that it has no donor for. If they only have to take
+// out trees that were served, the one that's reported has to have been served too.
+fn Model.hides_a_shortage(self) -> Bool {
+  fullest = @best_possible(:enough_stock)
+  sparing = @best_where(:enough_stock, layout => {
+    layout.taken_out_for_want(self)
+      .all(tree => not layout.donors(tree).is_empty() and @donors(tree).is_empty())
+  })
+
+  if sparing == fullest { return false }
+  only_served = fullest == @best_where(:enough_stock, layout => {
+    layout.taken_out_for_want(self).all(tree => not layout.donors(tree).is_empty())
+  })
+
+  reporting = @best_where(:short_stock, layout => {
+    layout.waiting_for_stock(self).any(tree => not only_served or not @donors(tree).is_empty())
+  })
+
+  reporting < (0, fullest.1, fullest.2)
+}
+
+// Whether some variety suits the tree, and the grower's stock has none of those left.
+fn Model.has_run_out_for(self, map: Model, tree: Tree) -> Bool {
+  suitable = List
+    .filled_by(@description.varieties.size, id => Size(id))
+    .filter(id => @mismatch(id, tree.variety) is none)
+  not suitable.is_empty() and not suitable.any(id => @has_left(map, id))
+}
+
+// Returns the grower's trees whose spots went to another's donor, and whose own have run out.
+fn Model.taken_out_for_want(self, map: Model) -> List<Tree> {
+  @changes_from(map)
+    .filter(index => @mismatch(@trees[index].variety, map.trees[index].variety) is not none)
+    .map(index => map.trees[index])
+    .filter(tree => @has_run_out_for(map, tree))
+}
+
+// Returns the unserved trees whose donors have run out, and that have room for one.
+fn Model.waiting_for_stock(self, map: Model) -> List<Tree> {
+  unlimited = map.without_stock()
+  @trees.filter(tree => {
+    tree.is_cropping
+      and @donors(tree).is_empty()
+      and @has_run_out_for(map, tree)
+      and @next_plantings(unlimited).any(((index, changed)) => {
+        not changed.donors(tree).is_empty() and @serves_more_with(changed, index)
+      })
+  })
 }
 
 // Lower is better. With enough stock, that's the fewest unserved trees that some variety suits,
@@ -273,8 +329,10 @@ pub fn Model.rank(self, map: Model, aims: Aims) -> (Int, Int, Int) {
 
 // Tries every layout that the stock allows and that has no needless pollinizers, and returns the
 // best rank. With short stock, a layout also has to serve each tree that it could.
-pub fn Model.best_possible(self, aims: Aims) -> (Int, Int, Int) {
-  @best_from(self, aims, 0, (Int.max_value(), 0, 0))
+pub fn Model.best_possible(self, aims: Aims) -> (Int, Int, Int) { @best_where(aims, _ => true) }
+
+fn Model.best_where(self, aims: Aims, allows: fn(Model) -> Bool) -> (Int, Int, Int) {
+  @best_from(self, aims, 0, (Int.max_value(), 0, 0), allows)
 }
 
 fn Model.best_from(
@@ -283,20 +341,21 @@ fn Model.best_from(
   aims: Aims,
   from: Size,
   so_far: (Int, Int, Int),
+  allows: fn(Model) -> Bool,
 ) -> (Int, Int, Int) {
   if from == @trees.size {
     rank = @rank(map, aims)
-    if rank >= so_far or @has_needless_group(map) { return so_far }
+    if rank >= so_far or @has_needless_group(map) or not allows(self) { return so_far }
     return if aims == :short_stock and @could_serve_more(map) { so_far } else { rank }
   }
 
-  var best = @best_from(map, aims, from + 1, so_far)
+  var best = @best_from(map, aims, from + 1, so_far, allows)
   if not @trees[from].is_cropping { return best }
   for variety in 0..@description.varieties.size {
     // One that suits nothing in its reach would be needless.
     suits_any = map.neighbors(@trees[from]).any(tree => @mismatch(variety, tree.variety) is none)
     if not suits_any or not @has_left(map, variety) { continue }
-    best = @with_pollinizer(from, variety).best_from(map, aims, from + 1, best)
+    best = @with_pollinizer(from, variety).best_from(map, aims, from + 1, best, allows)
   }
 
   best

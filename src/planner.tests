@@ -4,7 +4,7 @@ import ./model { Model }
 import ./orchard { Description }
 import ./samples {
   apple_orchard, at, orchard_of, preferring_own_row, random_description, random_mixed_description,
-  random_stocked_description, with_stock,
+  random_stocked_description, random_tight_description, with_stock,
 }
 import ./survey { Unserved }
 
@@ -152,6 +152,11 @@ test "so does one whose stock is short" {
 test "so does a mix of crops, where one's donor is scarce or out of stock" {
   (rows, columns) = each((1, 7), (2, 3))
   expect_best_layout(random_mixed_description(u32(each(0..100)), rows, columns))
+}
+
+test "so does a mix that could be made full by taking out the crop whose donor falls short" {
+  (rows, columns) = each((1, 8), (2, 4))
+  expect_best_layout(random_tight_description(u32(each(0..150)), rows, columns))
 }
 
 // Nothing pollinates an R.

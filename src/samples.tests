@@ -169,3 +169,19 @@ pub fn random_mixed_description(seed: u32, rows: Size, columns: Size) -> Descrip
     max_distance: Length.units(rng.between(2, 4) * 500),
   }
 }
+
+// Draws a mix of Gs, which an unlimited M suits, and Rs, whose donors may fall short: the Gs serve
+// them and are left out of stock, or an S does and has a count of 1, or both.
+pub fn random_tight_description(seed: u32, rows: Size, columns: Size) -> Description {
+  var rng = random.new(seed)
+  (pairings, stock) = [("G>R", "M"), ("S>R", "S:1 M"), ("G>R S>R", "M S:1")][rng.below(3)]
+  words = ["G", "G", "G", "G", "R", "R", "R", "R", "."]
+  map = List.filled_by(
+    rows,
+    _ => List.filled_by(columns, _ => words[rng.below(words.size)]).join(" "),
+  )
+  Description {
+    ..with_stock(orchard_of("M>G {pairings}", map), stock).describe(),
+    max_distance: Length.units(rng.between(2, 4) * 500),
+  }
+}
