@@ -18,7 +18,8 @@
    which the crop that it replaced wouldn't have served.
 7. A plan never plants more of a variety than my stock has, and none that I left out.
 8. The order, the planting list and the saved stock agree exactly with what changed in my map.
-9. When stock is short, I'm not sent for extra trees merely to shorten the list of unserved ones.
+9. When stock is short, I'm not sent for extra trees merely to shorten the list of unserved ones,
+   whether a count ran out or a variety was left out.
 10. Turning on `prefer_own_row` never changes what I order or where I plant it.
 11. The numbers in the `Donor in another row` line agree with the list of donors.
 
@@ -47,7 +48,11 @@
   variety suits. So a scarce variety goes where no other will do.
 - Stock is short if it can't supply a donor for every tree that could otherwise have one. That's so
   if a tree is left unserved, or its spot goes to another's donor, for want of stock. A variety
-  that's missing doesn't make it short if its trees are already served, or have no room for a donor.
+  that's missing makes it short where trees that were served would lose their spots or donors for
+  want of it. It doesn't if its trees stay served, or had neither a donor nor room for one.
+- README.md has the rule for when a tree that's taken out makes the stock short. It doesn't count a
+  tree that goes for a variety that suits it, one that only new pollinizers would have served, or
+  one that an equally good layout spares. Nor do served trees count, if as many go either way.
 - Stock is short even if a full layout can be had by giving up the trees whose donors it lacks. With
   a reach of two spots and only the Gs' donor in stock, `R G G G G G` becomes `R G G *M G G`, which
   exits with 1. `*M G G G *M G` is full and has the same crop, but takes one more tree.

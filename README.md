@@ -74,6 +74,14 @@ then serves as many trees as it can, with as few pollinizers as it can, and repo
 doesn't give up their spots to shorten that list. But it does serve any tree that the stock can,
 even where that takes another tree's spot and so adds no crop.
 
+A layout can be made full by taking out the trees whose donors are lacking, and the input doesn't
+always settle whether they'd have gone anyway. The rule is that **stock is short if the fullest
+layout takes out a tree with no donor left in stock, and sparing such trees would serve more or order
+fewer.** That holds whether a count ran out or a variety was left out, and even if the tree was
+served. Its limit is that it compares the layouts that the search finds, so a close call can go
+either way. And a stock of exactly what a plan without `stock` orders can be short, if that plan
+takes out such trees.
+
 The report names each tree's nearest donor. In hedgerows, where bees seldom cross to the next row,
 set `"prefer_own_row": true`. It then names the nearest donor in the tree's own row, if there's one
 within `max_distance`, and otherwise the nearest in another row. A line after `Pollinizers:` says
@@ -97,10 +105,11 @@ The library is everything in src/ but main.stet, and it does no input or output.
 
 The search, in src/search/, keeps the best of a greedy layout and some repeating patterns, and then
 reworks it a patch at a time. If that takes more than the stock has, it swaps and gives back the
-pollinizers that cost least, and reworks it again. Once it knows that the stock is short, it ranks
-layouts by their crop, and tries placing the varieties that are left afresh. Last, it puts in more
-wanted varieties where they do as well. It only proposes pollinizers: src/proposals.stet plants them
-while the stock lasts, and gives back any that no tree needs.
+pollinizers that cost least, and reworks it again. If it took out trees whose donors are gone, it
+tries sparing them, to see whether the stock is short. Once it knows that it is, it ranks layouts by
+their crop, and tries placing the varieties that are left afresh. Last, it puts in more wanted
+varieties where they do as well. It only proposes pollinizers: src/proposals.stet plants them while
+the stock lasts, and gives back any that no tree needs.
 
 ## What's proved, and what's tested
 
@@ -141,11 +150,12 @@ Only tested:
   reaches or comes close to the known minimum on plain blocks. It can still give up more crops or
   spots than needed, or miss a full layout that exists.
 - Short stock serves the most trees with the fewest pollinizers, and a scarce variety goes where no
-  other will do. That matches an exhaustive search on 400 orchards of up to seven spots, and is tried
+  other will do. That matches an exhaustive search on 700 orchards of up to eight spots, and is tried
   on a few large ones. Here too the search can miss the best layout. If it misses the only full one,
   it treats the stock as short.
-- With short stock, no tree is ordered merely to shorten the list of unserved ones. This can fail
-  when a count runs out: see the bug in [REVIEWS.md](REVIEWS.md).
+- With short stock, no tree is ordered merely to shorten the list of unserved ones, whether a count
+  ran out or a variety was left out. The same orchards test that, and the rule for when stock is
+  short. Where the search misses the best layout, the order can still be larger than it need be.
 - Short stock leaves no tree unserved that one more tree from stock could serve at no cost in crop,
   unless that would take the only donor from as many trees as it served.
 - No variety is planted where a more wanted one, with trees left, would do as well on that spot.

@@ -224,15 +224,11 @@ fn Model.count_served(self) -> Int {
 // Whether a tree that's left in stock could be planted, with no needless pollinizers, so that more
 // of the trees on other spots are served.
 pub fn Model.could_serve_more(self, map: Model) -> Bool {
+  served = @count_served()
   @next_plantings(map).any(((index, changed)) => {
-    @serves_more_with(changed, index) and not changed.has_needless_group(map)
+    was_served = @trees[index].is_cropping and not @donors(@trees[index]).is_empty()
+    changed.count_served() > served - Int(was_served) and not changed.has_needless_group(map)
   })
-}
-
-// Whether `changed` serves more of the trees on other spots than the one at `index`.
-fn Model.serves_more_with(self, changed: Model, index: Size) -> Bool {
-  was_served = @trees[index].is_cropping and not @donors(@trees[index]).is_empty()
-  changed.count_served() > @count_served() - Int(was_served)
 }
 
 // Whether more trees could be served, but only by a planting that adds no crop.
@@ -245,15 +241,11 @@ fn Model.needs_idle_planting(self, map: Model) -> Bool {
 // Whether the stock has no donor at all for some tree in the grower's map that's unserved, and
 // that would be served if any one tree could be planted.
 pub fn Model.lacks_a_donor_outright(self) -> Bool {
-  unlimited = @without_stock()
-  unserved = @count_unserved_with_hope()
-  helpful = unlimited.next_plantings(unlimited)
-    .filter(((_, changed)) => changed.count_unserved_with_hope() < unserved)
   @trees.any(tree => {
     tree.is_cropping
       and @donors(tree).is_empty()
       and @wanted().all(id => not @has_left(self, id) or @mismatch(id, tree.variety) is not none)
-      and helpful.any(((_, changed)) => not changed.donors(tree).is_empty())
+      and @has_room_for(tree)
   })
 }
 
@@ -268,54 +260,78 @@ pub fn Model.aims(self) -> Aims {
   if is_short { :short_stock } else { :enough_stock }
 }
 
-// Whether the fullest layouts all take out a tree for want of stock, while another layout makes
-// better use of the stock, and reports a tree that it has no donor for. If they only have to take
-// out trees that were served, the one that's reported has to have been served too.
+// Whether every fullest layout goes without donors that the stock lacks, while another serves more
+// or orders fewer. If only trees that were served have to go without, that other has to take out
+// fewer of those, and report a tree with no donor left.
 fn Model.hides_a_shortage(self) -> Bool {
   fullest = @best_possible(:enough_stock)
-  sparing = @best_where(:enough_stock, layout => {
-    layout.taken_out_for_want(self)
-      .all(tree => not layout.donors(tree).is_empty() and @donors(tree).is_empty())
-  })
+  if @best_where(:enough_stock, layout => layout.wanting(self).is_empty()) == fullest {
+    return false
+  }
 
-  if sparing == fullest { return false }
   only_served = fullest == @best_where(:enough_stock, layout => {
-    layout.taken_out_for_want(self).all(tree => not layout.donors(tree).is_empty())
+    layout.wanting(self).all(tree => not @donors(tree).is_empty())
   })
 
-  reporting = @best_where(:short_stock, layout => {
-    layout.waiting_for_stock(self).any(tree => not only_served or not @donors(tree).is_empty())
+  leanest = @best_where(:short_stock, layout => {
+    if not only_served { return true }
+    taken_out = layout.count_served_taken_out(self)
+    not layout.waiting_for_stock(self).is_empty()
+      and @best_where(:enough_stock, other => other.count_served_taken_out(self) <= taken_out)
+        != fullest
   })
 
-  reporting < (0, fullest.1, fullest.2)
+  leanest < (0, fullest.1, fullest.2)
 }
 
-// Whether some variety suits the tree, and the grower's stock has none of those left.
-fn Model.has_run_out_for(self, map: Model, tree: Tree) -> Bool {
-  suitable = List
+fn Model.count_served_taken_out(self, map: Model) -> Int {
+  @changes_from(map).count(index => not map.donors(map.trees[index]).is_empty())
+}
+
+fn Model.suitable_varieties(self, tree: Tree) -> List<Size> {
+  List
     .filled_by(@description.varieties.size, id => Size(id))
     .filter(id => @mismatch(id, tree.variety) is none)
-  not suitable.is_empty() and not suitable.any(id => @has_left(map, id))
 }
 
-// Returns the grower's trees whose spots went to another's donor, and whose own have run out.
-fn Model.taken_out_for_want(self, map: Model) -> List<Tree> {
-  @changes_from(map)
-    .filter(index => @mismatch(@trees[index].variety, map.trees[index].variety) is not none)
-    .map(index => map.trees[index])
-    .filter(tree => @has_run_out_for(map, tree))
+fn Model.is_unlimited(self, variety: Size) -> Bool {
+  stock = @description.stock else return true
+  stock.has(Supply { variety: @description.varieties[variety].name })
 }
 
-// Returns the unserved trees whose donors have run out, and that have room for one.
+// Whether the tree was served in the grower's map, or had room for a donor and has none here.
+fn Model.could_be_served(self, map: Model, tree: Tree) -> Bool {
+  not map.donors(tree).is_empty() or (@donors(tree).is_empty() and map.has_room_for(tree))
+}
+
+// Returns such trees that are unserved, and whose donors are all gone from stock.
 fn Model.waiting_for_stock(self, map: Model) -> List<Tree> {
-  unlimited = map.without_stock()
   @trees.filter(tree => {
     tree.is_cropping
       and @donors(tree).is_empty()
-      and @has_run_out_for(map, tree)
-      and @next_plantings(unlimited).any(((index, changed)) => {
-        not changed.donors(tree).is_empty() and @serves_more_with(changed, index)
-      })
+      and not @suitable_varieties(tree).any(id => @has_left(map, id))
+      and @could_be_served(map, tree)
+  })
+}
+
+// Returns those, and such trees with no unlimited donor whose spots went to another's donor.
+fn Model.wanting(self, map: Model) -> List<Tree> {
+  var trees = @waiting_for_stock(map)
+  for index in @changes_from(map) {
+    suitable = @suitable_varieties(map.trees[index])
+    if suitable.has(@trees[index].variety) or suitable.any(id => map.is_unlimited(id)) { continue }
+    if @could_be_served(map, map.trees[index]) { trees.push(map.trees[index]) }
+  }
+
+  trees
+}
+
+// Whether the tree could be given a donor, at a gain, if any variety could be planted.
+fn Model.has_room_for(self, tree: Tree) -> Bool {
+  unlimited = @without_stock()
+  unserved = @count_unserved_with_hope()
+  unlimited.next_plantings(unlimited).any(((_, changed)) => {
+    not changed.donors(tree).is_empty() and changed.count_unserved_with_hope() < unserved
   })
 }
 

@@ -13,7 +13,7 @@ import ./search/patterns { lay_out }
 import ./search/preference { prefer_wanted }
 import ./search/ration { fit_to_stock }
 import ./search/refine { refine }
-import ./search/shortage { is_plainly_short, turned_out_short }
+import ./search/shortage { expose_shortage, is_plainly_short, turned_out_short }
 import ./search/site { Site }
 import ./survey { Survey, check }
 
@@ -36,6 +36,9 @@ const max_visits = 5_000_000
 
 // Once it keeps to the counts, each further stage of the search goes on for this much longer.
 const max_rationed_visits = max_visits / 4
+
+// Looking for a hidden shortage has two stages of this length.
+const max_trial_visits = max_visits / 20
 
 // Returns a layout with few new pollinizers. The same orchard always gets the same plan.
 pub fn plan(orchard: Orchard, effort: Effort = default_effort) -> Plan {
@@ -83,6 +86,12 @@ fn search(site: Site, effort: Int) -> List<VarietyId?> {
 
   if draft.is_short or turned_out_short(draft, uncounted) {
     draft.declare_short()
+  } else {
+    // Even with no effort, it takes a few rounds to tell.
+    expose_shortage(edit draft, count_rounds(site, max(effort, 1), max_trial_visits), edit rng)
+  }
+
+  if draft.is_short {
     draft.start_rationing()
     lay_out_around_scarce(edit draft, rationed_rounds, effort, edit rng)
     refine(edit draft, rationed_rounds, edit rng)

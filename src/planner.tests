@@ -438,3 +438,22 @@ test "a count is short whichever way the row runs" {
   row = each("R G G G G G . . R R R", "R R R . . G G G G G R")
   expect tally_rows(orchard_of("S>R M>G", [row]), 1, 2, "S:1 M") == (2, 6, 1)
 }
+
+// One S and three Ms also make a full layout, by taking out two Rs. Three trees would serve as
+// many.
+test "a stock isn't short if it can spare those trees at no cost" {
+  orchard = orchard_of("M>G S>G S>R", ["G G G G G G G", "R R R R R R R"])
+  expect tally_rows(orchard, 2, 5, "M S:2") == (4, 10, 0)
+}
+
+// The G has no room for a donor unless an R beside it goes, whatever the stock.
+test "nor is it short for a served tree that more stock wouldn't spare" {
+  orchard = orchard_of("M>G G>R S>G S>R", ["R R R G R *S G"])
+  expect tally_rows(orchard, 1, 1, "S:1 M") == (2, 4, 0)
+}
+
+// The one G in stock can go to the R in the corner, or to one whose G makes way for an M.
+test "but it is if that takes out fewer served trees, whichever tree then goes without" {
+  orchard = orchard_of("M>G G>R", ["R R . R", "R G G G", "R R R ."])
+  expect tally_rows(orchard, 2, 5, "M G:1") == (2, 7, 1)
+}

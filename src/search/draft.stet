@@ -24,9 +24,13 @@ pub type Draft {
   pub readonly is_rationed: Bool,
   // Where each variety is planted. It's slow to keep up, so that's only done once it's rationed.
   pub readonly planted: List<Set<SpotId>>,
+  // How many trees are displaced. This too is only kept up once it's rationed.
+  pub readonly displaced_count: Int,
   // How many donors the crop on each spot has, or would have if it weren't given up.
   donor_count: List<Int>,
-  // The sum of those donors' spots, which names the donor when there's just one.
+  // Whether it had any in the grower's map.
+  was_served: List<Bool>,
+  // The sum of its donors' spots, which names the donor when there's just one.
   donor_sum: List<Int>,
   // How many cropping trees would lose their only donor, if each spot were given back to its crop.
   pub readonly dependents: List<Int>,
@@ -48,7 +52,9 @@ pub fn Draft.new(site: Site) -> Draft {
     planted_count: List.filled(site.no_variety, 0),
     is_rationed: false,
     planted: List.filled_by(site.no_variety, _ => Set<SpotId>()),
+    displaced_count: 0,
     donor_count: List.filled(size, 0),
+    was_served: List.filled(size, false),
     donor_sum: List.filled(size, 0),
     dependents: List.filled(size, 0),
     maybe_unserved: [],
@@ -60,6 +66,7 @@ pub fn Draft.new(site: Site) -> Draft {
     for offset in site.offsets {
       if site.already_serves(tree + offset, tree) {
         draft.donor_count[tree] += 1
+        draft.was_served[tree] = true
         draft.donor_sum[tree] += tree + offset
       }
     }
@@ -91,9 +98,9 @@ pub fn Draft.is_unserved(self, spot: SpotId) -> Bool {
 
 pub fn Draft.is_served(self, spot: SpotId) -> Bool { @donor_count[spot] > 0 and @needs_donor(spot) }
 
-pub fn Draft.has_left(self, variety: VarietyId) -> Bool {
+pub fn Draft.has_left(self, variety: VarietyId, needed: Int = 1) -> Bool {
   count = @site.stock[variety] else return true
-  @planted_count[variety] < count
+  count - @planted_count[variety] >= needed
 }
 
 // Whether the variety is known to have more left than any one patch could use.
@@ -115,6 +122,7 @@ pub fn Draft.donors_to_plant(self, tree: SpotId) -> List<VarietyId> {
 
 pub fn Draft.start_rationing(edit self) {
   @is_rationed = true
+  @displaced_count = @site.crop_spots.count(spot => @is_displaced(spot))
   for spot in @site.crop_spots {
     if @pollinizer[spot] is some(variety) { @planted[variety].add(spot) }
   }
@@ -123,6 +131,13 @@ pub fn Draft.start_rationing(edit self) {
 // Whether the crop on the spot is unserved, or would be if it weren't given up.
 pub fn Draft.crop_lacks_donor(self, spot: SpotId) -> Bool {
   @donor_count[spot] == 0 and @site.can_crop(spot)
+}
+
+// Whether the spot may have gone to another's donor for want of its crop's own. That's so if those
+// are limited, and the crop would be unserved, or was served in the grower's map.
+pub fn Draft.is_displaced(self, spot: SpotId) -> Bool {
+  variety = @pollinizer[spot] else return false
+  @site.crowds_out(variety, spot) and (@donor_count[spot] == 0 or @was_served[spot])
 }
 
 fn Draft.variety_on(self, spot: SpotId) -> VarietyId { @pollinizer[spot] else @site.original[spot] }
@@ -157,15 +172,20 @@ fn Draft.is_needless(self, spot: SpotId) -> Bool {
 fn Draft.record_planting(edit self, spot: SpotId, pollinizer: VarietyId?) {
   if @pollinizer[spot] is some(variety) {
     @planted_count[variety] -= 1
-    if @is_rationed { @planted[variety].swap_remove(spot) }
-  }
-
-  if pollinizer is some(variety) {
-    @planted_count[variety] += 1
-    if @is_rationed { @planted[variety].add(spot) }
+    if @is_rationed {
+      @planted[variety].swap_remove(spot)
+      @displaced_count -= Int(@is_displaced(spot))
+    }
   }
 
   @pollinizer[spot] = pollinizer
+  if pollinizer is some(variety) {
+    @planted_count[variety] += 1
+    if @is_rationed {
+      @planted[variety].add(spot)
+      @displaced_count += Int(@is_displaced(spot))
+    }
+  }
 }
 
 // Puts a pollinizer on a spot, or with none, gives the spot back to its crop.
@@ -189,8 +209,11 @@ pub fn Draft.plant(edit self, spot: SpotId, pollinizer: VarietyId?) {
     change = Int(suited_now[site.receiver[tree]]) - Int(suited_before[site.receiver[tree]])
     if change == 0 { continue }
     @remove_from_totals(tree)
+    may_be_displaced = @is_rationed and @pollinizer[tree] is not none
+    if may_be_displaced { @displaced_count -= Int(@is_displaced(tree)) }
     @donor_count[tree] += change
     @donor_sum[tree] += change * spot
+    if may_be_displaced { @displaced_count += Int(@is_displaced(tree)) }
     @add_to_totals(tree)
   }
 

@@ -1,7 +1,7 @@
 import random
 import ../model { Model }
 import ../orchard { Orchard }
-import ../samples { apple_orchard, at, random_description }
+import ../samples { apple_orchard, at, random_description, random_tight_description }
 
 const crab = 2
 
@@ -45,6 +45,18 @@ test "with short stock, giving up an unserved tree's spot is no gain" {
 test "the end of one row is not beside the start of the next" {
   site = Site.new(apple_orchard([". . G", "*C . ."], 2))
   expect Draft.new(site).cost.unserved == 1
+}
+
+test "after any changes, the count of displaced trees is up to date" (seed: u32) {
+  site = Site.new(Orchard.new(random_tight_description(seed, 3, 4)))
+  var draft = Draft.new(site), rng = random.new(seed)
+  for step in 0..12 {
+    if step == 3 { draft.start_rationing() }
+    spot = rng.choice(site.crop_spots) else return
+    draft.plant(spot, if rng.chance(0.3) { none } else { rng.below(site.no_variety) })
+    if not draft.is_rationed { continue }
+    expect draft.displaced_count == site.crop_spots.count(tree => draft.is_displaced(tree))
+  }
 }
 
 test "after any changes, the counts match the model's" (seed: u32) {

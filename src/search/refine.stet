@@ -11,6 +11,10 @@ import ./site { SpotId }
 // This many pollinizers are compared, to choose one to move elsewhere.
 const sample_size = 4
 
+// These only limit how long, and how far away, the search looks for a way to spare a tree.
+const rounds_per_displaced_tree = 1000
+const max_steps_away = 4
+
 // Leaves no needless group of pollinizers.
 pub fn refine(edit draft: Draft, rounds: Int, edit rng: Rng) {
   site = draft.site
@@ -53,6 +57,28 @@ fn rework_patches(edit draft: Draft, rounds: Int, edit rng: Rng) {
     }
 
     rework(edit draft, trees[rng.below(trees.size)], edit rng)
+  }
+}
+
+// Reworks only the patches around displaced trees. Of two layouts that rank the same, it keeps the
+// one with fewer of those.
+pub fn spare_displaced(edit draft: Draft, max_rounds: Int, edit rng: Rng) {
+  require draft.is_rationed
+
+  site = draft.site
+  displaced = site.crop_spots.filter(tree => draft.is_displaced(tree))
+  for round in 0..min(max_rounds, rounds_per_displaced_tree * displaced.size) {
+    if draft.displaced_count == 0 { return }
+
+    // Sparing a tree moves its neighbors' donor, and that may move their neighbors' too.
+    var center = displaced[rng.below(displaced.size)]
+    for _ in 0..round % (max_steps_away + 1) {
+      center = rng.choice(site.crop_spots_near(center)) else center
+    }
+
+    before = (draft.rank(), draft.displaced_count)
+    rework(edit draft, center, edit rng)
+    if (draft.rank(), draft.displaced_count) > before { draft.undo_to_mark() }
   }
 }
 

@@ -30,6 +30,8 @@ pub type Site {
   pub readonly wanted: List<VarietyId>,
   // An id past the last variety's, which suits nothing and which nothing suits.
   pub readonly no_variety: VarietyId,
+  // For each variety, whether some varieties suit it, and none of those is unlimited.
+  has_limited_donors: List<Bool>,
   suitable: List<Bool>,  // by donor, and then by receiver
   width: Int,
   first_spot: SpotId,
@@ -56,6 +58,9 @@ pub fn Site.new(orchard: Orchard) -> Site {
     donors: suited.map(donors => donors.filter(donor => stock[donor] != 0)),
     suitable_varieties: suited,
     max_donors: suited.map(donors => donors.size).max() else 0,
+    has_limited_donors: suited.map(donors => {
+      not donors.is_empty() and donors.all(donor => stock[donor] is not none)
+    }),
     stock,
     wanted: orchard.wanted_varieties(),
     no_variety,
@@ -120,4 +125,10 @@ pub fn Site.suited_by(self, donor: VarietyId) -> [Bool] {
 // Whether what the grower has on `spot` suits a tree in its reach.
 pub fn Site.already_serves(self, spot: SpotId, tree: SpotId) -> Bool {
   @suited_by(@original[spot])[@receiver[tree]]
+}
+
+// Whether the crop on the spot could run out of donors, and the pollinizer isn't one of them.
+pub fn Site.crowds_out(self, pollinizer: VarietyId, spot: SpotId) -> Bool {
+  crop = @original[spot]
+  @has_limited_donors[crop] and not @suited_by(pollinizer)[crop]
 }
