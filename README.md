@@ -174,5 +174,6 @@ Only tested:
 
 The tests also compare surveys and plans with a slow model on random orchards, and test/needed.sh
 audits plans of up to 40,000 spots at the default effort. test/stock.sh audits the order, the
-planting list and the saved stock for 100,000, and test/short.sh the size of an order from short
-stock for 120,000. test/large.sh compares plans of 100,000 with and without `prefer_own_row`.
+planting list and the saved stock for 100,000, and test/short.sh and test/spared.sh the size of an
+order from short stock for 120,000. test/large.sh compares plans of 100,000 with and without
+`prefer_own_row`.

@@ -111,6 +111,9 @@ fn lay_out_around_scarce(edit draft: Draft, rounds: Int, effort: Int, edit rng: 
     if draft.has_left(variety) { fresh.plant(spot, none) }
   }
 
+  // Serving the trees in the map's order leaves fewer gaps than the order that they lost donors in.
+  _ = fresh.take_newly_unserved()
+  fresh.reconsider(draft.site.crop_spots)
   lay_out(edit fresh, rounds, effort, edit rng)
   serve_the_rest(edit fresh, edit rng)
   if fresh.rank() < draft.rank() { draft = fresh }
