@@ -960,3 +960,13 @@ test "a tree whose donor has run out is reported, and not taken out" with scenar
     expect run_command("plan in") == CommandResult { exit_code: 1, stdout: report }
   })
 }
+
+test "a line break inside a row is bad input" with scenarios {
+  fields = `"tree_spacing": 1, "max_distance": 1`
+  with_wide_alleys(jonagolds_and_galas(), fields, `["G *M\nG ."]`, () => {
+    expect run_command("{each("check", "plan")} in") == CommandResult {
+      exit_code: 2,
+      stderr: "pollinizer: in: row 1 has a line break between two of its spots\n",
+    }
+  })
+}

@@ -24,6 +24,22 @@ test "a bad map is refused" {
   expect apple_orchard(["**G"]) fails Problem.unknown_code(1, 1, "*G")
 }
 
+fn map_refusal(take map: List<Text>) -> Text {
+  _ = apple_orchard(map) catch e { return "{e}" }
+  "accepted"
+}
+
+test "a line break between two words of a row is refused" {
+  gap = each("\n", "\r", "\u{c}", "\r\n", " \n\t")
+  expect map_refusal(["G G G", "G G{gap}G"]) == "row 2 has a line break between two of its spots"
+  expect map_refusal(["G{gap}G G", "G"]) == "row 1 has a line break between two of its spots"
+}
+
+test "any white space may come before or after a row's words" {
+  space = each(" ", "\t", "\n", "\r\n", "\u{c}")
+  expect apple_orchard(["{space}G\t*C{space}", "G G"]) == apple_orchard(["G *C", "G G"])
+}
+
 fn with_variety(take extra: Variety) -> Orchard {
   Orchard.new(Description { ..describe_apples(["G"]), varieties: apples() + [extra] })
 }
