@@ -163,8 +163,13 @@ spec fn is_known_word(word: [u8], varieties: [Variety]) -> Bool {
   word == "." or varieties.any(variety => word == variety.code or word == "*" + variety.code)
 }
 
+// Only spaces and tabs come between its words, so it can't be two rows.
+spec fn is_one_row(line: Str) -> Bool {
+  every byte in line.trim().bytes { not byte.is_space() or byte == ' ' or byte == '\t' }
+}
+
 spec fn is_readable(line: Str, varieties: [Variety]) -> Bool {
-  every word in line.word_list() { is_known_word(word, varieties) }
+  is_one_row(line) and every word in line.word_list() { is_known_word(word, varieties) }
 }
 
 // It has none of the faults that a Problem names.
