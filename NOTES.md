@@ -89,8 +89,10 @@
   that were piped, and no other. So `sed … a.json | pollinizer plan - --out a.json` replaces a.json.
 - A file is refused for an unknown field, code or variety name, a repeated name or code, rows of
   different lengths, or an empty map. Names and codes are case-sensitive.
-- It's also refused for a bad count, or an unknown or repeated variety in its stock. A `null` for
-  `stock` or for `count` is refused, and isn't taken for unlimited.
+- A line feed, carriage return or form feed between two words of a row is refused as a line break.
+  Tabs are fine, and so is any of these before or after the row's words.
+- A file is also refused for a bad count, or an unknown or repeated variety in its stock. A `null`
+  for `stock` or for `count` is refused, and isn't taken for unlimited.
 - `prefer_own_row` is `true` or `false`. Any other value is refused, including `null`.
 - An order has commas in its number of trees, and none in what's left: `1,200 trees, 3800 left in stock`.
 - Reports count rows and spots from 1, and round distances up to a thousandth. The library counts from 0.

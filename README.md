@@ -115,9 +115,9 @@ the stock lasts, and gives back any that no tree needs.
 
 Proved, for every call that returns:
 - `Orchard.new` refuses a description exactly when a name, a code or a variety in stock is repeated,
-  a pairing, the stock or the map names no listed variety, or the map is empty or uneven. Otherwise
-  the orchard has the grower's own lengths, days, varieties, stock and `prefer_own_row`, and each
-  spot is what its word in the map says.
+  a pairing, the stock or the map names no listed variety, the map is empty or uneven, or a row has a
+  line break between two words. Otherwise the orchard has the grower's own lengths, days, varieties,
+  stock and `prefer_own_row`, and each spot is what its word in the map says.
 - Each named donor is another tree within the farthest useful distance. Its variety is listed as
   fertilizing the tree's, in that direction, its pollen isn't sterile, and the two bloom together
   for long enough.

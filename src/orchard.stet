@@ -34,6 +34,7 @@ pub type Problem =
   | repeated_stock(name: Text)
   | empty_map
   | uneven_row(row: Int, spot_count: Int, expected: Int)
+  | line_break(row: Int)
   | unknown_code(row: Int, spot: Int, code: Text)
 
 Problem is Shown {
@@ -48,6 +49,7 @@ Problem is Shown {
       :empty_map => "the map has no spots"
       :uneven_row(row, spot_count, expected) =>
         "row {row} has {spot_count.with_noun("spot", "spots")}, but row 1 has {expected}"
+      :line_break(row) => "row {row} has a line break between two of its spots"
       :unknown_code(row, spot, code) => "row {row}, spot {spot}: no variety has the code \"{code}\""
     }
   }
@@ -280,6 +282,10 @@ fn read_map(map: [Text], varieties: [Variety]) -> List<List<Spot>> {
 fn read_row(line: Str, row: Size, varieties: [Variety]) -> List<Spot> {
   claim succeeds == is_readable(line, varieties)
   claim if succeeds { spells_row(line, result, varieties) }
+
+  if line.trim().bytes.any(byte => byte is '\n' | '\r' | '\u{c}') {
+    fail Problem.line_break(row + 1)
+  }
 
   var spots = List<Spot>()
   for word in line.words() {
