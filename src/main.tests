@@ -970,3 +970,50 @@ test "a line break inside a row is bad input" with scenarios {
     }
   })
 }
+
+// Manchurian suits only Galaxy, which has this code. A tree reaches just the two beside it.
+fn with_galaxy(code: Str, map: Str, scene: fn()) {
+  varieties = [
+    variety_json("Gala", 14, 24, "[]"),
+    variety_json("Galaxy", 14, 24, "[]").replace(`"G"`, `"` + code + `"`),
+    variety_json("Manchurian", 14, 24, `["Galaxy"]`),
+  ]
+
+  with_wide_alleys(varieties, `"tree_spacing": 1, "max_distance": 1`, map, scene)
+}
+
+test "a code that begins with ! is bad input" with scenarios {
+  with_galaxy("!G", `["G . !G *M"]`, () => {
+    expect run_command("{each("check", "plan")} in") == CommandResult {
+      exit_code: 2,
+      stderr: `pollinizer: in: "varieties[1].code": must be one word that doesn't begin with *, ! or a period`
+        + "\n",
+    }
+  })
+}
+
+test "a code may end with !, and a row may have tabs and end with a line break" with scenarios {
+  with_galaxy("G!", `["G\t. G! *M\r\n"]`, () => {
+    report = """
+      Donors
+      Galaxy at row 1, spot 3: Manchurian at row 1, spot 4 (1 away, 11 days of shared bloom)
+
+      Layout (* pollinizer, . unusable, ! unserved)
+          1   2   3   4
+      1  !G   .  G!  *M
+
+      Variety     Code  Cropping  Pollinizers
+      Gala        G            1            0
+      Galaxy      G!           1            0
+      Manchurian  M            0            1
+
+      Unserved
+      Gala at row 1, spot 1: no variety is listed as fertilizing it.
+
+      Pollinizers: 1 of 3 usable spots.
+      Unserved: 1 of 2 cropping trees.
+
+      """
+    expect run_command("check in") == CommandResult { exit_code: 1, stdout: report }
+  })
+}
