@@ -1,6 +1,11 @@
+import ./orchard { Description }
 import ./planner { plan }
-import ./samples { apple_orchard, orchard_of, preferring_own_row, random_description, with_stock }
+import ./samples {
+  apple_orchard, apples, describe_apples, orchard_of, preferring_own_row, random_description,
+  with_stock,
+}
 import ./survey { check }
+import ./varieties { Code, Variety }
 
 fn report_on(take map: List<Text>) -> Text {
   orchard = apple_orchard(map)
@@ -45,6 +50,20 @@ test "a full layout has no list of unserved trees" {
     "\n\nPollinizers: 1 of 2 usable spots.\nEvery cropping tree has a donor.\n"
   )
   expect not report.contains("Unserved")
+}
+
+// The row has a served tree, an unserved one and a pollinizer with each code, and an unusable spot.
+test "whatever code is allowed, no two kinds of spot are drawn alike" {
+  mark = Char(u8(each(33..127)))
+  code = Code.of("{mark}{each("", "G")}") else return
+  if apples().any(variety => variety.code == code) { return }
+
+  var description = describe_apples(["{code} *{code} . {code} . G *C . G . *G"])
+  description.varieties.push(Variety { ..apples()[0], name: "Cox", code, fertilizes: ["Cox"] })
+  orchard = Orchard.new(description)
+  drawn = draw_map(orchard, check(orchard)).lines()[1].words().list()[1..]
+  kinds = [0, 1, 2, 3, 5, 8, 10].map(column => Text(drawn[column]))
+  expect Set.of(kinds).size == kinds.size
 }
 
 fn hedgerow_report(orchard: Orchard) -> Text {
