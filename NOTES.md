@@ -89,6 +89,7 @@
   that were piped, and no other. So `sed … a.json | pollinizer plan - --out a.json` replaces a.json.
 - A file is refused for an unknown field, code or variety name, a repeated name or code, rows of
   different lengths, or an empty map. Names and codes are case-sensitive.
+- A code can't begin with `*`, `!` or a period, even in a file that was saved earlier. `G!` is fine.
 - A line feed, carriage return or form feed between two words of a row is refused as a line break.
   Tabs are fine, and so is any of these before or after the row's words.
 - A file is also refused for a bad count, or an unknown or repeated variety in its stock. A `null`

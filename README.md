@@ -56,7 +56,7 @@ It's JSON, as in [examples/apples.json](examples/apples.json).
 | `max_distance` | The farthest useful distance, in a straight line |
 | `min_shared_days` | The fewest days of shared bloom |
 | `prefer_own_row` | Optional. If it's `true`, a donor in a tree's own row is named first |
-| `varieties` | Each has a `name`, a one-word `code`, and a `bloom` with its `first` and `last` dates. `fertilizes` names the varieties that **its pollen** can fertilize. `"has_sterile_pollen": true` overrides that list |
+| `varieties` | Each has a `name`, a one-word `code` that doesn't begin with `*`, `!` or `.`, and a `bloom` with its `first` and `last` dates. `fertilizes` names the varieties that **its pollen** can fertilize. `"has_sterile_pollen": true` overrides that list |
 | `stock` | Optional. What the nursery can supply, most wanted first |
 | `map` | A line for each row, and a word for each spot: `G` is a cropping tree with the code G, `*G` is a pollinizer, and `.` is unusable |
 

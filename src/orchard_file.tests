@@ -32,7 +32,7 @@ test "a mistake in a file is refused, with where and why" {
   expect refusal("04-24", "04-31")
     == `"varieties[0].bloom.last": must be a date, such as 2026-01-02`
   expect refusal(`"code": "G"`, `"code": "*"`)
-    == `"varieties[0].code": must be one word that doesn't begin with * or a period`
+    == `"varieties[0].code": must be one word that doesn't begin with *, ! or a period`
   expect refusal(`"name": "Gala"`, `"name": "Ga\u001bla"`)
     == `"varieties[0].name": must be some text with no control characters`
   expect decode_with("J . .\"", "J .\"") fails Problem.uneven_row(6, 9, 10)

@@ -8,8 +8,8 @@ pub data Bloom { first: time.Date, last: time.Date }
 pub type Name = Text
   where not it.is_blank() and is_printable(it), "must be some text with no control characters"
 
-// What stands for a variety in a map, where `.` and a leading `*` have other meanings.
-pub type Code = Text where is_code(it), "must be one word that doesn't begin with * or a period"
+// What stands for a variety in a map, where `.` and a leading `*` or `!` have other meanings.
+pub type Code = Text where is_code(it), "must be one word that doesn't begin with *, ! or a period"
 
 pub data Variety {
   name: Name,
@@ -29,7 +29,10 @@ pub type Mismatch = incompatible | sterile_pollen | short_bloom(shared_days: Int
 fn is_printable(text: Str) -> Bool { not text.chars.any(c => c.is_unsafe_to_print()) }
 
 fn is_code(text: Str) -> Bool {
-  if text.is_empty() or text.starts_with("*") or text.starts_with(".") { return false }
+  if text.is_empty() or text.starts_with("*") or text.starts_with("!") or text.starts_with(".") {
+    return false
+  }
+
   is_printable(text) and not text.chars.any(c => c.is_space())
 }
 

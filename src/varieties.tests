@@ -45,6 +45,6 @@ test "a sterile variety receives pollen, but gives none whatever the table says"
 }
 
 test "a code is one word that a map can't mistake for something else" {
-  expect is_code(each("G", "M.9", "É", "2"))
-  expect not is_code(each("", ".", "*G", "G 2", "G\t", "G\u{1b}"))
+  expect is_code(each("G", "M.9", "É", "2", "G!"))
+  expect not is_code(each("", ".", "*G", "!", "!G", "G 2", "G\t", "G\u{1b}"))
 }
