@@ -90,6 +90,11 @@ for route in $file_routes; do
   cmp copy.json planned.json
 done
 
+# expect_exit sends standard output to the file out.
+expect_exit 2 "$PROGRAM" plan bare.json --out out
+expect_text err '--out names the file that standard output goes to'
+[ ! -s out ]
+
 expect_exit 2 "$PROGRAM" check missing
 expect_text err 'no such file or folder'
 
