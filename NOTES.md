@@ -87,6 +87,9 @@
 - `--out` refuses to overwrite the input, even when that's standard input. A pipe, named or not,
   doesn't say which file it came from, so there `--out` refuses any file that has exactly the bytes
   that were piped, and no other. So `sed … a.json | pollinizer plan - --out a.json` replaces a.json.
+- `--out` also refuses the ordinary file that standard output goes to, under any spelling or link,
+  and exits with 2 before it writes anything. `/dev/stdout`, `/dev/fd/1`, `/proc/self/fd/1` and a
+  link straight to one of those print the saved orchard and then the report, wherever output goes.
 - A file is refused for an unknown field, code or variety name, a repeated name or code, rows of
   different lengths, or an empty map. Names and codes are case-sensitive.
 - A code can't begin with `*`, `!` or a period, even in a file that was saved earlier. `G!` is fine.

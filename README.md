@@ -37,7 +37,8 @@ to order and where to plant it. A file of `-` is standard input.
     Every cropping tree has a donor.
 
 The exit code is 0 if every cropping tree has a donor, 1 if some don't, 2 for bad input, and 3 if
-output was lost.
+output was lost. `--out` can't name the input, or the file that the report is going to. To get both
+the saved orchard and the report on standard output, write `--out /dev/stdout`.
 
 A plan takes a few seconds for up to a million spots. A plan or a check takes longer if thousands of
 them are in one tree's reach: checking 100,000 that all reach each other takes most of a minute.
@@ -170,7 +171,7 @@ Only tested:
 - Which `Problem` a bad description gets.
 - Reading and writing the JSON, including the saved stock and `prefer_own_row`, and the refusal of a
   bad count or setting.
-- The report's words, the exit codes, and that `--out` doesn't overwrite the input.
+- The report's words, the exit codes, and that `--out` overwrites neither the input nor the report.
 
 The tests also compare surveys and plans with a slow model on random orchards, and test/needed.sh
 audits plans of up to 40,000 spots at the default effort. test/stock.sh audits the order, the

@@ -1,5 +1,6 @@
 // The command, which reads an orchard's file and prints the library's report on it.
 import cli
+import file_details
 import io
 import system
 import ./orchard { Orchard }
@@ -51,6 +52,41 @@ fn is_input(out: Path, file: cli.FileOrDash, stdin_file: io.Stat?, source: [u8])
   existing.kind == :file and existing.size == source.size and io.read(out) == source
 }
 
+const stdout_names: List<Text> = ["/dev/stdout", "/dev/fd/1", "/proc/self/fd/1"]
+
+// Whether `out` is a name for standard output itself, or a link to one, wherever the output goes.
+fn names_stdout(out: cli.File) -> Bool {
+  if stdout_names.has(out.text()) { return true }
+  if io.stat_no_follow(out.path())?.kind != :link { return false }
+
+  // The limits don't let it read the link for another descriptor, such as /dev/fd/3.
+  target = file_details.link_target(out.path()) catch io.Error { reason: :denied, .. } {
+    return false
+  }
+
+  stdout_names.has(target.utf8_lossy())
+}
+
+// Whether `out` is some other name for the ordinary file that standard output goes to.
+fn is_report_file(out: cli.File) -> Bool {
+  existing = io.stat(out.path()) else return false
+  if existing.kind != :file { return false }
+  output = io.stat("/dev/stdout") else return false
+  existing.is_same_file(output) and not names_stdout(out)
+}
+
+// Refuses an `out` whose saving would lose the input or the report.
+fn check_out(out: cli.File, file: cli.FileOrDash, stdin_file: io.Stat?, source: [u8]) {
+  // A saved plan doesn't say which crop each pollinizer replaced.
+  if is_input(out.path(), file, stdin_file, source) {
+    fail Failure.bad_input("--out would overwrite the input")
+  }
+
+  if is_report_file(out) {
+    fail Failure.bad_input("--out names the file that standard output goes to")
+  }
+}
+
 // Returns the exit code for the survey.
 fn print_report(text: Str, findings: Survey) -> u8 {
   io.with_stdout(add => add(text)) catch e {
@@ -65,13 +101,8 @@ fn run_plan(file: cli.FileOrDash, options: PlanOptions) -> u8 {
   source = read_source(file)
   orchard = decode_orchard(file, source)
 
-  // A saved plan doesn't say which crop each pollinizer replaced, so the input would be lost.
   if options.out is some(out) {
-    would_overwrite = is_input(out.path(), file, stdin_file, source) catch e {
-      fail Failure.write_failed("{e}")
-    }
-
-    if would_overwrite { fail Failure.bad_input("--out would overwrite the input") }
+    check_out(out, file, stdin_file, source) catch io.Error(e) { fail Failure.write_failed("{e}") }
   }
 
   plan = planner.plan(orchard, options.effort)

@@ -48,6 +48,8 @@ for redirect in '> f' '>> f' '> hard' '>> soft'; do
   cp f other
   try_route other "$redirect" 0 report.txt
   cmp other plan.json
+  try_route /dev/fd/3 "$redirect 3> other" 0 report.txt
+  cmp other plan.json
 done
 
 # A pipe or a device can take both.
