@@ -1,14 +1,12 @@
 # Notes
 
 ## Open questions about the spec
-- **With `prefer_own_row`, is a suitable tree in the tree's own row named even if it's beyond the
-  farthest useful distance?** The ticket sets no limit along the row, but rule 1 does, so for now it
-  isn't. The tree gets its nearest donor in another row, and is counted under `Donor in another row`,
-  or else it's unserved, as it is without the setting.
+None.
 
 ## Rules that must always hold
 1. The donor that's named for a tree is another tree that's close enough, can fertilize it, and
-   blooms with it for long enough.
+   blooms with it for long enough. A tree beyond the farthest useful distance is never named, even in
+   its own row with `prefer_own_row`.
 2. A pairing is never used in reverse, and a variety with sterile pollen is never a donor.
 3. No cropping tree is overlooked: each has a donor named, or is listed as unserved.
 4. A tree is called unserved only if nothing in the layout serves it, and the reason is true.
@@ -22,6 +20,7 @@
    whether a count ran out or a variety was left out.
 10. Turning on `prefer_own_row` never changes what I order or where I plant it.
 11. The numbers in the `Donor in another row` line agree with the list of donors.
+12. A plan never takes out all of a variety's cropping trees without saying so.
 
 ## Other rules
 - The table decides whether a variety fertilizes itself: one that lists itself is served by another
@@ -42,7 +41,10 @@
 - Each new pollinizer takes one tree from stock. Trees that are already in the map take none, and are
   donors whether they're in stock or not. What suits a tree doesn't depend on stock.
 - Pollinizers that are already in the map stay where they are, needed or not.
-- Any cropping spot may be given up, even a variety's last.
+- Any cropping spot may be given up, even a variety's last. The plan's report then ends with a line
+  for each such variety, in the order of `varieties`, after every other closing line. Pollinizers
+  don't count as cropping, and unserved trees do. The exit code is the same, and `check` has no such
+  line. Its number is written as in an order: `1 tree`, `1,200 trees`.
 - With enough stock: of the trees that some variety suits, the planner first leaves as few unserved
   as it can, then gives up as few as it can. Only then does it save the spots of trees that no
   variety suits. So a scarce variety goes where no other will do.
