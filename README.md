@@ -36,6 +36,11 @@ to order and where to plant it. A file of `-` is standard input.
     Pollinizers: 7 of 54 usable spots.
     Every cropping tree has a donor.
 
+A plan may take out every cropping tree of a variety, if their spots suit other trees' donors best.
+Its report then ends with a line for each such variety. `check` never prints one.
+
+    No Rome is left to crop: the plan takes out 24 trees.
+
 The exit code is 0 if every cropping tree has a donor, 1 if some don't, 2 for bad input, and 3 if
 output was lost. `--out` can't name the input, or the file that the report is going to. To get both
 the saved orchard and the report on standard output, write `--out /dev/stdout`.
@@ -98,7 +103,7 @@ The library is everything in src/ but main.stet, and it does no input or output.
 | Call | What it does |
 |-|-|
 | `orchard.Orchard.new(description)` | Makes an orchard from the fields above, or fails with a `Problem` |
-| `planner.plan(orchard)` | Returns a `Plan`, which has the new `layout` with the stock that's left, its `survey`, the `order` and the `plantings` |
+| `planner.plan(orchard)` | Returns a `Plan`, which has the new `layout` with the stock that's left, its `survey`, the `order`, the `plantings` and the `lost_crops` |
 | `survey.check(orchard)` | Returns a `Survey`: the `served` trees with their donors, and the `unserved` ones with reasons |
 | `Survey.count_crossings()` | Counts the served trees whose named donor is in another row |
 | `orchard_file.decode`, `orchard_file.encode` | Read and write the JSON |

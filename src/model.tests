@@ -1,7 +1,7 @@
 // The spec's rules, worked out slowly from a Description. It calls none of the library's code.
 import ./grid { Position }
 import ./orchard { Description }
-import ./order { OrderLine, Planting }
+import ./order { LostCrop, OrderLine, Planting }
 import ./reasons { Reason, Rejection }
 import ./stock { Stock, Supply }
 import ./survey { Served, Survey, Unserved }
@@ -153,6 +153,19 @@ pub fn Model.plantings(self, map: Model) -> List<Planting> {
     variety: @trees[index].variety,
     replaces: map.trees[index].variety,
   })
+}
+
+fn Model.count_cropping(self, variety: Size) -> Int {
+  @trees.count(tree => tree.is_cropping and tree.variety == variety)
+}
+
+pub fn Model.lost_crops(self, map: Model) -> List<LostCrop> {
+  List
+    .filled_by(@description.varieties.size, id => LostCrop {
+      variety: id,
+      count: map.count_cropping(id),
+    })
+    .filter(lost => lost.count > 0 and @count_cropping(lost.variety) == 0)
 }
 
 // Returns the grower's stock, less what's planted here. It panics if that's more than there was.

@@ -1,4 +1,4 @@
-// What to buy for a layout, and where the crew plants it.
+// What to buy for a layout, where the crew plants it, and which crops that does away with.
 import ./grid { Position, is_before, is_in_order }
 import ./orchard { Orchard, VarietyId, count_in_row, count_pollinizers }
 import ./stock { Count }
@@ -8,6 +8,9 @@ pub data Planting { at: Position, variety: VarietyId, replaces: VarietyId }
 
 // `left` is what the stock has afterwards, or none if the variety is unlimited.
 pub data OrderLine { variety: VarietyId, count: Int, left: Count? }
+
+// A variety that's left with no cropping tree, and how many of them are taken out.
+pub data LostCrop { variety: VarietyId, count: Int }
 
 spec fn Planting.is_true_of(self, layout: Orchard, map: Orchard) -> Bool {
   layout.grid.has(@at)
@@ -143,6 +146,19 @@ pub fn list_order(layout: Orchard, plantings: [Planting]) -> List<OrderLine> {
   }
 
   order
+}
+
+// Returns the varieties whose cropping trees are all taken out, in the order that they're listed.
+pub fn list_lost_crops(layout: Orchard, plantings: [Planting]) -> List<LostCrop> {
+  var lost = List<LostCrop>()
+  for variety in 0..layout.varieties.size {
+    count = plantings.count(planting => planting.replaces == variety)
+    if count > 0 and not layout.rows.any(row => row.has(:crop(variety))) {
+      lost.push(LostCrop { variety, count })
+    }
+  }
+
+  lost
 }
 
 // A grower is never sent for more trees than the nursery has, or for a variety that was left out.

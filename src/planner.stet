@@ -3,7 +3,8 @@
 import random { Rng }
 import ./orchard { Orchard, VarietyId }
 import ./order {
-  OrderLine, Planting, list_order, list_plantings, lists_every_change, orders_every_planting,
+  LostCrop, OrderLine, Planting, list_lost_crops, list_order, list_plantings, lists_every_change,
+  orders_every_planting,
 }
 import ./proposals { adopt, needs_every_change }
 import ./search/draft { Draft }
@@ -22,6 +23,7 @@ pub data Plan {
   survey: Survey,
   order: List<OrderLine>,
   plantings: List<Planting>,
+  lost_crops: List<LostCrop>,
 }
 
 // How long to search, in proportion. With 0, the first layout that's found is returned.
@@ -55,7 +57,8 @@ pub fn plan(orchard: Orchard, effort: Effort = default_effort) -> Plan {
   survey = check(layout)
   plantings = list_plantings(layout, orchard)
   order = list_order(layout, plantings)
-  Plan { layout, survey, order, plantings }
+  lost_crops = list_lost_crops(layout, plantings)
+  Plan { layout, survey, order, plantings, lost_crops }
 }
 
 fn count_rounds(site: Site, effort: Int, visits: Int) -> Int {

@@ -95,6 +95,7 @@ fn expect_sound_plan(description: Description, effort: Effort) {
   }
 
   expect result.plantings == after.plantings(before)
+  expect result.lost_crops == after.lost_crops(before)
   expect result.order == after.order(before)
   expect result.order.sum(line => line.count) == result.plantings.size
   expect after.description.stock == after.stock_left(before)

@@ -2,7 +2,7 @@
 import unicode
 import ./grid { Position }
 import ./orchard { Orchard, VarietyId }
-import ./order { OrderLine, Planting }
+import ./order { LostCrop, OrderLine, Planting }
 import ./planner { Plan }
 import ./reasons { Reason, Rejection }
 import ./survey { Served, Survey, Unserved }
@@ -31,8 +31,8 @@ fn describe_with(
   sections.filter(text => not text.is_empty()).join("\n")
 }
 
-// The same, but it also says what to order and plant, and why the planner didn't plant a donor that
-// a tree is said to lack.
+// The same, but it also says what to order and plant, why the planner didn't plant a donor that a
+// tree is said to lack, and which varieties are left with no crop.
 pub fn describe_plan(plan: Plan) -> Text {
   var text = describe_with(plan.layout, plan.survey, plan.order, plan.plantings)
   if not plan.survey.is_full() { text.add("No full layout was found.\n") }
@@ -47,6 +47,7 @@ pub fn describe_plan(plan: Plan) -> Text {
     )
   }
 
+  for lost in plan.lost_crops { text.add("{lost_crop_line(plan.layout, lost)}\n") }
   text
 }
 
@@ -87,6 +88,11 @@ fn planting_line(orchard: Orchard, planting: Planting) -> Text {
   pollinizer = orchard.varieties[planting.variety].name
   crop = orchard.varieties[planting.replaces].name
   "Row {planting.at.row + 1}, spot {planting.at.column + 1}: {pollinizer} in place of {crop}"
+}
+
+fn lost_crop_line(orchard: Orchard, lost: LostCrop) -> Text {
+  trees = lost.count.with_noun("tree", "trees")
+  "No {orchard.varieties[lost.variety].name} is left to crop: the plan takes out {trees}."
 }
 
 fn unserved_line(orchard: Orchard, entry: Unserved, in_stock: [Bool]) -> Text {

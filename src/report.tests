@@ -153,3 +153,26 @@ test "a plan goes by what's left, and blames the spots only if a suitable tree i
   expect mixed.count("None that suits it") == 2
   expect mixed.ends_with("could be spared for it.\n")
 }
+
+// Nothing suits a Y or an X, so their spots go first. The G and the F need the same spot.
+test "the varieties that are taken out come last, in the order that they're listed" {
+  orchard = orchard_of("X>K Y>K C>G R>F", ["G Y G . G X G . G X G . G G F"])
+  expect describe_plan(plan(orchard)).contains(
+    "could be spared for it.\n" + """
+      No X is left to crop: the plan takes out 2 trees.
+      No Y is left to crop: the plan takes out 1 tree.
+
+      """
+  )
+}
+
+test "their number is written as in an order, and a new pollinizer isn't a crop" {
+  orchard = orchard_of("R>K C>G K>R", ["G R G . ".repeat(1200) + "K K K"])
+  report = describe_plan(plan(orchard, 0))
+  expect report.contains("R: 1 tree\n")
+  expect report.ends_with("donor.\nNo R is left to crop: the plan takes out 1,200 trees.\n")
+}
+
+test "a variety isn't said to be gone while one of its trees is left, even an unserved one" {
+  expect not describe_plan(plan(apple_orchard(["G R G . R"]))).contains("left to crop")
+}
