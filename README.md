@@ -142,6 +142,8 @@ Proved, for every call that returns:
 - The plantings are exactly the spots that changed, in the map's order, each with its pollinizer and
   the crop that it replaced. The order has one line for each variety that's planted, most wanted
   first, with how many were planted and what's left.
+- A plan's `lost_crops` has just the varieties that had a cropping tree and are left with none, in the
+  order of `varieties`, each with how many are taken out. Printing them is only tested.
 - Each new pollinizer is the only donor of some cropping tree. The crop that it replaced wouldn't
   have served that tree.
 

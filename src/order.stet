@@ -90,6 +90,31 @@ pub spec fn orders_every_planting(
     and is_by_preference(order, layout)
 }
 
+spec fn has_crop(orchard: Orchard, variety: Int) -> Bool {
+  any at: Position {
+    orchard.grid.has(at) and orchard.rows[at.row][at.column] is :crop(id) and id == variety
+  }
+}
+
+// There's one entry for each variety that crops in the grower's map and not in the layout, in the
+// order that they're listed, with how many of the plantings take its spots.
+pub spec fn lists_every_lost_crop(
+  lost: [LostCrop],
+  plantings: [Planting],
+  layout: Orchard,
+  map: Orchard,
+) -> Bool {
+  (every id: Int {
+    lost.any(entry => entry.variety == id) == (has_crop(map, id) and not has_crop(layout, id))
+  })
+    and (every entry in lost {
+      entry.count == plantings.count(planting => planting.replaces == entry.variety)
+    })
+    and every later in 0..lost.size {
+      every earlier in 0..later { lost[earlier].variety < lost[later].variety }
+    }
+}
+
 // Returns the pollinizers that `layout` has and the grower's map hasn't, in the map's order.
 pub fn list_plantings(layout: Orchard, map: Orchard) -> List<Planting> {
   proved require layout.only_gives_up_crops_of(map)
@@ -149,16 +174,36 @@ pub fn list_order(layout: Orchard, plantings: [Planting]) -> List<OrderLine> {
 }
 
 // Returns the varieties whose cropping trees are all taken out, in the order that they're listed.
-pub fn list_lost_crops(layout: Orchard, plantings: [Planting]) -> List<LostCrop> {
+pub fn list_lost_crops(layout: Orchard, map: Orchard, plantings: [Planting]) -> List<LostCrop> {
+  proved require layout.only_gives_up_crops_of(map) and lists_every_change(plantings, layout, map)
+  claim lists_every_lost_crop(result, plantings, layout, map)
+
   var lost = List<LostCrop>()
-  for variety in 0..layout.varieties.size {
-    count = plantings.count(planting => planting.replaces == variety)
-    if count > 0 and not layout.rows.any(row => row.has(:crop(variety))) {
-      lost.push(LostCrop { variety, count })
+  for variety in 0..map.varieties.size {
+    invariant every id: Int {
+      lost.any(entry => entry.variety == id)
+        == (id < variety and has_crop(map, id) and not has_crop(layout, id))
     }
+
+    count = plantings.count(planting => planting.replaces == variety)
+    prove if count > 0 { has_crop(map, variety) }
+    prove if has_crop(map, variety) and not has_crop(layout, variety) { count > 0 }
+    if count > 0 and not is_cropping(layout, variety) { lost.push(LostCrop { variety, count }) }
   }
 
   lost
+}
+
+fn is_cropping(orchard: Orchard, variety: VarietyId) -> Bool {
+  claim result == has_crop(orchard, variety)
+
+  for row in 0..orchard.grid.row_count {
+    for column in 0..orchard.grid.column_count {
+      if orchard.spot(Position { row, column }) == :crop(variety) { return true }
+    }
+  }
+
+  false
 }
 
 // A grower is never sent for more trees than the nursery has, or for a variety that was left out.

@@ -4,7 +4,7 @@ import random { Rng }
 import ./orchard { Orchard, VarietyId }
 import ./order {
   LostCrop, OrderLine, Planting, list_lost_crops, list_order, list_plantings, lists_every_change,
-  orders_every_planting,
+  lists_every_lost_crop, orders_every_planting,
 }
 import ./proposals { adopt, needs_every_change }
 import ./search/draft { Draft }
@@ -50,6 +50,7 @@ pub fn plan(orchard: Orchard, effort: Effort = default_effort) -> Plan {
   claim result.layout.draws_on_stock_of(orchard)
   claim lists_every_change(result.plantings, result.layout, orchard)
   claim orders_every_planting(result.order, result.plantings, result.layout)
+  claim lists_every_lost_crop(result.lost_crops, result.plantings, result.layout, orchard)
 
   site = Site.new(orchard)
   pollinizers = search(site, effort)
@@ -57,7 +58,7 @@ pub fn plan(orchard: Orchard, effort: Effort = default_effort) -> Plan {
   survey = check(layout)
   plantings = list_plantings(layout, orchard)
   order = list_order(layout, plantings)
-  lost_crops = list_lost_crops(layout, plantings)
+  lost_crops = list_lost_crops(layout, orchard, plantings)
   Plan { layout, survey, order, plantings, lost_crops }
 }
 
