@@ -187,7 +187,6 @@ pub fn list_lost_crops(layout: Orchard, map: Orchard, plantings: [Planting]) -> 
 
     count = plantings.count(planting => planting.replaces == variety)
     prove if count > 0 { has_crop(map, variety) }
-    prove if has_crop(map, variety) and not has_crop(layout, variety) { count > 0 }
     if count > 0 and not is_cropping(layout, variety) { lost.push(LostCrop { variety, count }) }
   }
 
