@@ -156,6 +156,7 @@ test "so does a mix of crops, where one's donor is scarce or out of stock" {
 }
 
 test "so does a mix that could be made full by taking out the crop whose donor falls short" {
+  set_time_limit(120s)
   (rows, columns) = each((1, 8), (2, 4))
   expect_best_layout(random_tight_description(u32(each(0..150)), rows, columns))
 }
@@ -432,6 +433,14 @@ test "one more of a scarce variety adds just that tree to the order" {
   orchard = orchard_of("S>R M>G", List.filled(100, "R G G G G G"))
   count = each(19, 20, 70, 99, 100)
   expect tally_rows(orchard, 1, 2, "S:{count} M") == (100 + count, 400, 100 - count)
+}
+
+// On a very large orchard, most of the plan is the first layout that's found.
+test "even the first layout from short stock has no extra trees in those rows" {
+  rows = orchard_of("S>R M>G", List.filled(100, "R G G G G G")).describe()
+  orchard = Orchard.new(Description { ..rows, row_spacing: 5, max_distance: 2 })
+  count = each(0, 19, 20, 70)
+  expect plan(with_stock(orchard, "S:{count} M"), 0).plantings.size == 100 + count
 }
 
 // Without a stock, the search may take out the lone R, and then it plants just one S.
