@@ -109,15 +109,22 @@ fn search(site: Site, effort: Int) -> List<VarietyId?> {
 // it's known which trees will go without a donor.
 fn lay_out_around_scarce(edit draft: Draft, rounds: Int, effort: Int, edit rng: Rng) {
   serve_the_rest(edit draft, edit rng)
-  var fresh = copy draft
+  var fresh = Draft.new(draft.site)
+  fresh.start_rationing()
   for spot in draft.site.crop_spots {
     variety = draft.pollinizer[spot] else continue
-    if draft.has_left(variety) { fresh.plant(spot, none) }
+    if not draft.has_left(variety) { fresh.plant(spot, variety) }
   }
 
-  // Serving the trees in the map's order leaves fewer gaps than the order that they lost donors in.
-  _ = fresh.take_newly_unserved()
-  fresh.reconsider(draft.site.crop_spots)
+  // With short stock, the greedy step favors the spots of those trees. That can take more
+  // pollinizers for no more crop, so its usual way is tried too.
+  var plain = copy fresh
+  fill_gaps(edit plain, edit rng)
+  plain.declare_short()
+  serve_the_rest(edit plain, edit rng)
+  if plain.rank() < draft.rank() { draft = plain }
+
+  fresh.declare_short()
   lay_out(edit fresh, rounds, effort, edit rng)
   serve_the_rest(edit fresh, edit rng)
   if fresh.rank() < draft.rank() { draft = fresh }
