@@ -77,7 +77,11 @@ pub fn Draft.new(site: Site) -> Draft {
   draft
 }
 
-pub fn Draft.declare_short(edit self) { @is_short = true }
+pub fn Draft.declare_short(edit self) {
+  require not @is_short
+
+  @is_short = true
+}
 
 // The planner's aims, in their order. Lower is better.
 pub fn Draft.rank(self) -> (Int, Int, Int) {
