@@ -1,5 +1,18 @@
 // Tells whether the stock is short: whether it can't supply a donor for every tree that could
-// otherwise have one.
+// otherwise have one. Nothing here changes the search's draft.
+//
+// A sure answer would take the best layout, which the search may not find. So it looks for three
+// signs of that one rule. Any of them is enough, and each catches what those before it can't.
+// 1. `counts_show_shortage`: the stock is too small for the trees in need, wherever it's planted.
+//    This needs no layout, so the whole search can then aim at short stock.
+// 2. `layout_shows_shortage`: the counts looked enough, but a tree goes without a donor for want of
+//    stock in the fullest layout that was found.
+// 3. `find_sparing_layout`: that layout hides the shortage, by taking out the trees that would go
+//    without. Only a second layout that spares them can tell, and README.md gives the rule for it.
+//
+// A tree is *displaced* if its spot went to another's donor (`Draft.is_displaced`), and is *out of
+// donors* if no variety that suits it has a tree left. It's taken out for want of stock if it's
+// both.
 import random { Rng }
 import ../orchard { VarietyId }
 import ./draft { Cost, Draft }
@@ -7,8 +20,8 @@ import ./leftovers { serve_the_rest }
 import ./refine { spare_displaced }
 import ./site { SpotId }
 
-// Whether that can be told before the search, from the `empty` draft.
-pub fn is_plainly_short(empty: Draft) -> Bool {
+// The first sign. `empty` has no spot given up.
+pub fn counts_show_shortage(empty: Draft) -> Bool {
   for receiver in 0..empty.site.no_variety {
     if outnumbers_stock(empty, receiver) { return true }
   }
@@ -34,55 +47,55 @@ fn outnumbers_stock(empty: Draft, receiver: VarietyId) -> Bool {
 
   var in_need = 0
   for tree in unserved {
-    if empty.would_help(site.suitable_varieties[receiver], tree) { in_need += 1 }
+    if only_lacks_a_donor(empty, tree) { in_need += 1 }
     if in_need > most_reached { return true }
   }
 
   false
 }
 
-// Whether a finished search left trees without a donor, for want of stock. `uncounted` is what it
-// had come to while it ignored the counts.
-pub fn turned_out_short(draft: Draft, uncounted: Cost) -> Bool {
+// The second sign. `uncounted` is what the draft cost while it ignored the counts.
+pub fn layout_shows_shortage(draft: Draft, uncounted: Cost) -> Bool {
   if draft.cost.unserved > uncounted.unserved { return true }
-  gave_up_more = draft.cost.crops_given_up > uncounted.crops_given_up
-  draft.site.crop_spots.any(tree => {
-    waits_for_stock(draft, tree) or (gave_up_more and is_given_up_for_want_of_stock(draft, tree))
+
+  trees = draft.site.crop_spots
+  if trees.any(tree => is_unserved_for_want_of_stock(draft, tree)) { return true }
+
+  // If the counts cost no more spots, the trees that were taken out may have gone anyway. That's
+  // left to the third sign.
+  draft.cost.crops_given_up > uncounted.crops_given_up and trees.any(tree => {
+    draft.crop_lacks_donor(tree) and is_taken_out_for_want_of_stock(draft, tree)
   })
 }
 
-// A finished search can hide a shortage, by taking out the trees that the stock can't serve. If a
-// layout that reports more trees serves more or plants fewer, this replaces the draft with that
-// one, which is short. Otherwise it leaves the draft as it is.
-pub fn expose_shortage(edit draft: Draft, max_rounds: Int, edit rng: Rng) {
-  trees = draft.site.crop_spots
-  displaced_count = trees.count(tree => draft.is_displaced(tree))
-  if not trees.any(tree => could_go_without(draft, tree, displaced_count)) { return }
-
-  // The stock is enough if it can spare them at no cost, or still has donors for them.
-  var fullest = copy draft
-  fullest.start_rationing()
-  spare_displaced(edit fullest, max_rounds, edit rng)
-  displaced = trees.filter(tree => could_go_without(fullest, tree, 1))
-  if displaced.is_empty() { return }
-
-  var spared = copy fullest
-  spared.declare_short()
-  spare_displaced(edit spared, max_rounds, edit rng)
-  serve_the_rest(edit spared, edit rng)
-  if not is_padded(fullest.cost, spared.cost) { return }
-
-  empty = Draft.new(draft.site)
-  if displaced.any(tree => only_lacks_a_donor(empty, tree))
-      or saves_served_trees(spared, fullest, empty) {
-    draft = spared
-  }
+// Whether the third sign is worth its trials. It isn't if each displaced tree has a donor with
+// enough left for all of them, since sparing them then can't leave one out of donors.
+pub fn may_hide_shortage(draft: Draft) -> Bool {
+  displaced = draft.site.crop_spots.filter(tree => draft.is_displaced(tree))
+  not displaced.all(tree => {
+    draft.site.donors[draft.site.receiver[tree]].any(donor => draft.has_left(donor, displaced.size))
+  })
 }
 
-// Whether the tree is displaced, and none of its donors has `needed` trees left.
-fn could_go_without(draft: Draft, tree: SpotId, needed: Int) -> Bool {
-  draft.is_displaced(tree)
-    and not draft.site.donors[draft.site.receiver[tree]].any(donor => draft.has_left(donor, needed))
+// The third sign. Returns a layout for short stock that spares displaced trees, and so serves more
+// or plants fewer. Returns none if it finds no such layout, or if the stock isn't to blame.
+pub fn find_sparing_layout(take fullest: Draft, max_rounds: Int, edit rng: Rng) -> Draft? {
+  // The stock is enough if it can spare them at no cost, or still has donors for them.
+  fullest.start_rationing()
+  spare_displaced(edit fullest, max_rounds, edit rng)
+  taken_out = fullest.site.crop_spots.filter(tree => is_taken_out_for_want_of_stock(fullest, tree))
+  if taken_out.is_empty() { return none }
+
+  var sparing = copy fullest
+  sparing.declare_short()
+  spare_displaced(edit sparing, max_rounds, edit rng)
+  serve_the_rest(edit sparing, edit rng)
+  if not is_padded(fullest.cost, sparing.cost) { return none }
+
+  empty = Draft.new(fullest.site)
+  is_stock_to_blame = taken_out.any(tree => only_lacks_a_donor(empty, tree))
+    or saves_served_trees(sparing, fullest, empty)
+  if is_stock_to_blame { sparing } else { none }
 }
 
 // Whether `cost` has fewer unserved trees than `other`, but less crop or else more pollinizers.
@@ -91,40 +104,40 @@ fn is_padded(cost: Cost, other: Cost) -> Bool {
     and (cost.crops_lost(), cost.pollinizers) > (other.crops_lost(), other.pollinizers)
 }
 
+// Whether `sparing` takes out fewer of the trees that were served in the grower's map, at the price
+// of one that goes without stock. If as many have to go either way, the stock isn't to blame.
+fn saves_served_trees(sparing: Draft, fullest: Draft, empty: Draft) -> Bool {
+  trees = empty.site.crop_spots
+  served = trees.filter(tree => empty.is_served(tree))
+  kept = served.count(tree => sparing.pollinizer[tree] is none)
+  if kept <= served.count(tree => fullest.pollinizer[tree] is none) { return false }
+
+  trees.any(tree => {
+    sparing.is_unserved(tree)
+      and is_out_of_donors(sparing, tree)
+      and (empty.is_served(tree) or only_lacks_a_donor(empty, tree))
+  })
+}
+
 // Whether the tree is unserved, and has room for a variety that suits it.
 fn only_lacks_a_donor(draft: Draft, tree: SpotId) -> Bool {
   draft.is_unserved(tree)
     and draft.would_help(draft.site.suitable_varieties[draft.site.receiver[tree]], tree)
 }
 
-// Whether `spared` takes out fewer of the trees that were served in the grower's map, at the price
-// of one that goes without stock. If as many have to go either way, the stock isn't to blame.
-fn saves_served_trees(spared: Draft, fullest: Draft, empty: Draft) -> Bool {
-  trees = empty.site.crop_spots
-  served = trees.filter(tree => empty.is_served(tree))
-  kept = served.count(tree => spared.pollinizer[tree] is none)
-  if kept <= served.count(tree => fullest.pollinizer[tree] is none) { return false }
-
-  trees.any(tree => {
-    spared.is_unserved(tree)
-      and spared.donors_to_plant(tree).is_empty()
-      and (empty.is_served(tree) or only_lacks_a_donor(empty, tree))
-  })
-}
-
-// Whether the tree is unserved, and only a variety that can't be had would help.
-fn waits_for_stock(draft: Draft, tree: SpotId) -> Bool {
+// Whether the tree only lacks a donor, and none that may be planted would help.
+fn is_unserved_for_want_of_stock(draft: Draft, tree: SpotId) -> Bool {
   if not draft.is_unserved(tree) { return false }
-  suitable = draft.site.suitable_varieties[draft.site.receiver[tree]]
-  left = draft.donors_to_plant(tree)
-  left != suitable and draft.would_help(suitable, tree) and not draft.would_help(left, tree)
+  plantable = draft.donors_to_plant(tree)
+  plantable != draft.site.suitable_varieties[draft.site.receiver[tree]]
+    and only_lacks_a_donor(draft, tree)
+    and not draft.would_help(plantable, tree)
 }
 
-// Whether the tree would be unserved with no donor left, had its spot not gone to another's donor.
-fn is_given_up_for_want_of_stock(draft: Draft, tree: SpotId) -> Bool {
-  site = draft.site
-  pollinizer = draft.pollinizer[tree] else return false
-  draft.crop_lacks_donor(tree)
-    and not site.suited_by(pollinizer)[site.receiver[tree]]
-    and draft.donors_to_plant(tree).is_empty()
+fn is_taken_out_for_want_of_stock(draft: Draft, tree: SpotId) -> Bool {
+  draft.is_displaced(tree) and is_out_of_donors(draft, tree)
+}
+
+fn is_out_of_donors(draft: Draft, tree: SpotId) -> Bool {
+  not draft.site.donors[draft.site.receiver[tree]].any(donor => draft.has_left(donor))
 }

@@ -8,7 +8,9 @@ import ./preference { prefer_wanted }
 import ./ration { fit_to_stock }
 import ./refine { refine }
 import ./scarce { lay_out_around_scarce }
-import ./shortage { expose_shortage, is_plainly_short, turned_out_short }
+import ./shortage {
+  counts_show_shortage, find_sparing_layout, layout_shows_shortage, may_hide_shortage,
+}
 import ./site { Site }
 
 // Each unit of effort buys this many rounds for each tree, unless they'd visit too many spots. The
@@ -25,7 +27,7 @@ const max_trial_visits = max_visits / 20
 // Returns the new pollinizer for each of the site's spots, if it gets one.
 pub fn search(site: Site, effort: Int) -> List<VarietyId?> {
   var draft = Draft.new(site), rng = random.new(0)
-  if is_plainly_short(draft) { draft.declare_short() }
+  if counts_show_shortage(draft) { draft.declare_short() }
 
   lay_out_ignoring_counts(edit draft, effort, edit rng)
   uncounted = draft.cost
@@ -58,16 +60,16 @@ fn bring_within_counts(edit draft: Draft, effort: Int, edit rng: Rng) {
   if not draft.is_short { refine(edit draft, rounds, edit rng) }
 }
 
-// `uncounted` is what the draft cost while it ignored the counts.
+// Leaves the draft declared short if the stock is, and otherwise as it was. `uncounted` is what
+// the draft cost while it ignored the counts.
 fn look_for_shortage(edit draft: Draft, uncounted: Cost, effort: Int, edit rng: Rng) {
-  if turned_out_short(draft, uncounted) {
+  if layout_shows_shortage(draft, uncounted) {
     draft.declare_short()
-    return
+  } else if may_hide_shortage(draft) {
+    // Even with no effort, it takes a few rounds to tell.
+    rounds = count_rounds(draft.site, max(effort, 1), max_trial_visits)
+    if find_sparing_layout(copy draft, rounds, edit rng) is some(sparing) { draft = sparing }
   }
-
-  // Even with no effort, it takes a few rounds to tell.
-  rounds = count_rounds(draft.site, max(effort, 1), max_trial_visits)
-  expose_shortage(edit draft, rounds, edit rng)
 }
 
 fn make_the_most_of_short_stock(edit draft: Draft, effort: Int, edit rng: Rng) {
