@@ -1,22 +1,14 @@
 // A layout that's being worked on. It keeps count of who serves whom, so that a change to one spot
 // costs only a visit to the spots in its reach.
 import ../orchard { VarietyId }
+import ./cost { Aims, Cost, Rank }
 import ./site { Site, SpotId }
-
-// Lower is better, and with enough stock each count outweighs those after it. The first two leave
-// out the trees that no variety suits, which have no crop to lose.
-pub data Cost { unserved: Int, crops_given_up: Int, pollinizers: Int }
-
-Cost is Ordered
-
-// A tree bears nothing whether it's unserved or given up.
-pub fn Cost.crops_lost(self) -> Int { @unserved + @crops_given_up }
 
 pub type Draft {
   pub readonly site: read Site,
   pub readonly cost: Cost,
-  // Whether the stock can't supply a donor for every tree that could otherwise have one.
-  pub readonly is_short: Bool,
+  // What `rank` and `gain` go by. They're those for enough stock, until `declare_short`.
+  aims: Aims,
   // The new pollinizer on each spot, if the spot is given up.
   pub readonly pollinizer: List<VarietyId?>,
   planted_count: List<Int>,  // by variety
@@ -47,7 +39,7 @@ pub fn Draft.new(site: Site) -> Draft {
   var draft = Draft {
     site,
     cost: Cost { unserved: 0, crops_given_up: 0, pollinizers: 0 },
-    is_short: false,
+    aims: :enough_stock,
     pollinizer: List.filled(size, none),
     planted_count: List.filled(site.no_variety, 0),
     is_rationed: false,
@@ -77,20 +69,15 @@ pub fn Draft.new(site: Site) -> Draft {
   draft
 }
 
+pub fn Draft.is_short(self) -> Bool { @aims == :short_stock }
+
 pub fn Draft.declare_short(edit self) {
-  require not @is_short
+  require not @is_short()
 
-  @is_short = true
+  @aims = :short_stock
 }
 
-// The planner's aims, in their order. Lower is better.
-pub fn Draft.rank(self) -> (Int, Int, Int) {
-  if @is_short {
-    (@cost.crops_lost(), @cost.pollinizers, @cost.crops_given_up)
-  } else {
-    (@cost.unserved, @cost.crops_given_up, @cost.pollinizers)
-  }
-}
+pub fn Draft.rank(self) -> Rank { @cost.rank(@aims) }
 
 fn Draft.needs_donor(self, spot: SpotId) -> Bool {
   @site.can_crop(spot) and @pollinizer[spot] is none
@@ -224,8 +211,8 @@ pub fn Draft.plant(edit self, spot: SpotId, pollinizer: VarietyId?) {
   if @is_needless(spot) { @maybe_needless.push(spot) }
 }
 
-// Returns how many fewer trees would be unserved with this pollinizer on the spot. When stock is
-// short, being rid of the spot's own tree doesn't count.
+// Returns how many fewer trees would be unserved with this pollinizer on the spot. The aims say
+// whether being rid of the spot's own tree counts.
 pub fn Draft.gain(self, spot: SpotId, pollinizer: VarietyId) -> Int {
   @weighted_gain(spot, pollinizer, _ => 1)
 }
@@ -237,7 +224,7 @@ pub fn Draft.weighted_gain(
   weight: fn(SpotId) -> Int,
 ) -> Int {
   suited = @site.suited_by(pollinizer)
-  var gain = if @is_unserved(spot) and not @is_short { weight(spot) } else { 0 }
+  var gain = if @is_unserved(spot) and @aims.is_taking_out_a_gain { weight(spot) } else { 0 }
   for offset in @site.offsets {
     tree = spot + offset
     if @donor_count[tree] > 1 or not @needs_donor(tree) { continue }

@@ -13,7 +13,8 @@ const max_candidates = 128
 // Serves what it can of the newly unserved trees, and leaves no needless pollinizer.
 pub fn fill_gaps(edit draft: Draft, edit rng: Rng) {
   loop {
-    before = draft.cost
+    // A pass fills gaps whatever the draft's aims are, so it's judged by how full it leaves it.
+    before = draft.cost.rank(:enough_stock)
     for tree in draft.take_newly_unserved() {
       if draft.is_unserved(tree) and best_move(draft, tree, edit rng) is some(move) {
         draft.plant(move.spot, move.pollinizer)
@@ -22,7 +23,7 @@ pub fn fill_gaps(edit draft: Draft, edit rng: Rng) {
 
     // Giving a spot back can leave its crop unserved, so another pass may help.
     draft.drop_needless()
-    if draft.cost >= before { return }
+    if draft.cost.rank(:enough_stock) >= before { return }
   }
 }
 
@@ -53,7 +54,7 @@ fn best_move(draft: Draft, tree: SpotId, edit rng: Rng) -> Move? {
 // crop to lose. If the variety is plentiful, a spot that never will have one outweighs any gain,
 // since a crop is worth more than any number of pollinizers.
 fn crop_spared(draft: Draft, spot: SpotId, pollinizer: VarietyId) -> Int {
-  if not draft.is_short or draft.is_served(spot) { return 0 }
+  if not draft.is_short() or draft.is_served(spot) { return 0 }
   site = draft.site
   may_crop_later = draft.is_unserved(spot)
     and site.donors[site.receiver[spot]].any(donor => draft.may_plant(donor))

@@ -18,22 +18,19 @@ pub fn try_every_spot(edit draft: Draft) {
   site = draft.site
   drop_needless_groups(edit draft, site.crop_spots)
   loop {
-    before = shortfall(draft)
+    before = draft.cost
     for tree in site.crop_spots {
       if draft.is_unserved(tree) { try_to_serve(edit draft, tree) }
     }
 
-    if shortfall(draft) < before { drop_needless_groups(edit draft, site.crop_spots) }
-    if shortfall(draft) >= before { return }
+    if draft.cost.serves_better_than(before) { drop_needless_groups(edit draft, site.crop_spots) }
+    if not draft.cost.serves_better_than(before) { return }
   }
 }
 
-// Serving a tree lowers this, even if it adds no crop.
-fn shortfall(draft: Draft) -> (Int, Int) { (draft.cost.crops_lost(), draft.cost.unserved) }
-
 fn try_to_serve(edit draft: Draft, tree: SpotId) {
   site = draft.site
-  before = shortfall(draft)
+  before = draft.cost
   for variety in draft.donors_to_plant(tree) {
     for spot in site.crop_spots_near(tree) {
       if draft.gain(spot, variety) <= 0 { continue }
@@ -41,7 +38,7 @@ fn try_to_serve(edit draft: Draft, tree: SpotId) {
 
       // The crops that come back may be unserved, and then the trouble has only moved.
       _ = take_over(edit draft, spot, variety)
-      if shortfall(draft) < before { return }
+      if draft.cost.serves_better_than(before) { return }
       draft.undo_to_mark()
     }
   }

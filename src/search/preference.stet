@@ -15,7 +15,7 @@ const max_turns = 8
 pub fn prefer_wanted(edit draft: Draft, edit rng: Rng) {
   for _ in 0..max_turns {
     swap_all(edit draft, edit rng)
-    if not draft.is_short { return }
+    if not draft.is_short() { return }
     swapped = draft.cost
     try_every_spot(edit draft)
     if draft.cost == swapped { return }
@@ -49,7 +49,7 @@ fn swap_all(edit draft: Draft, edit rng: Rng) {
 // If stock is short and the variety has run out, returns a tree that one more of it would serve.
 fn find_waiting(draft: Draft, variety: VarietyId) -> SpotId? {
   site = draft.site
-  if not draft.is_short or draft.has_left(variety) or site.stock[variety] == 0 { return none }
+  if not draft.is_short() or draft.has_left(variety) or site.stock[variety] == 0 { return none }
   suited = site.suited_by(variety)
   site.crop_spots.first_where(tree => {
     suited[site.receiver[tree]] and draft.is_unserved(tree) and draft.would_help([variety], tree)
@@ -73,7 +73,7 @@ fn try_swap(
   relieved = take_over(edit draft, spot, variety)
 
   // With short stock, each tree that can now be served has to be, and the swap must pay for that.
-  has_planted_more = draft.is_short and serve_after_swap(edit draft, relieved, waiting, edit rng)
+  has_planted_more = draft.is_short() and serve_after_swap(edit draft, relieved, waiting, edit rng)
   if draft.rank() < before or (draft.rank() == before and not has_planted_more) { return true }
 
   draft.undo_to_mark()

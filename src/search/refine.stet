@@ -18,7 +18,7 @@ const max_steps_away = 4
 // Leaves no needless group of pollinizers.
 pub fn refine(edit draft: Draft, rounds: Int, edit rng: Rng) {
   site = draft.site
-  if not draft.is_short {
+  if not draft.is_short() {
     rework_patches(edit draft, rounds, edit rng)
     drop_needless_groups(edit draft, site.crop_spots)
     return
@@ -84,7 +84,7 @@ pub fn spare_displaced(edit draft: Draft, max_rounds: Int, edit rng: Rng) {
 
 fn rework(edit draft: Draft, tree: SpotId, edit rng: Rng) {
   // Serving a tree may add no crop. If one is still waiting, this patch mustn't be charged for it.
-  if draft.is_short { fill_gaps(edit draft, edit rng) }
+  if draft.is_short() { fill_gaps(edit draft, edit rng) }
   before = draft.rank()
   unserved_before = draft.cost.unserved
   draft.mark()

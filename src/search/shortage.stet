@@ -15,7 +15,8 @@
 // both.
 import random { Rng }
 import ../orchard { VarietyId }
-import ./draft { Cost, Draft }
+import ./cost { Cost }
+import ./draft { Draft }
 import ./leftovers { serve_the_rest }
 import ./refine { spare_displaced }
 import ./site { SpotId }
@@ -90,18 +91,12 @@ pub fn find_sparing_layout(take fullest: Draft, max_rounds: Int, edit rng: Rng) 
   sparing.declare_short()
   spare_displaced(edit sparing, max_rounds, edit rng)
   serve_the_rest(edit sparing, edit rng)
-  if not is_padded(fullest.cost, sparing.cost) { return none }
+  if not fullest.cost.only_looks_fuller_than(sparing.cost) { return none }
 
   empty = Draft.new(fullest.site)
   is_stock_to_blame = taken_out.any(tree => only_lacks_a_donor(empty, tree))
     or saves_served_trees(sparing, fullest, empty)
   if is_stock_to_blame { sparing } else { none }
-}
-
-// Whether `cost` has fewer unserved trees than `other`, but less crop or else more pollinizers.
-fn is_padded(cost: Cost, other: Cost) -> Bool {
-  cost.unserved < other.unserved
-    and (cost.crops_lost(), cost.pollinizers) > (other.crops_lost(), other.pollinizers)
 }
 
 // Whether `sparing` takes out fewer of the trees that were served in the grower's map, at the price

@@ -1,7 +1,8 @@
 // The search, stage by stage. It only proposes pollinizers, and nothing in this folder is proved.
 import random { Rng }
 import ../orchard { VarietyId }
-import ./draft { Cost, Draft }
+import ./cost { Cost }
+import ./draft { Draft }
 import ./greedy { fill_gaps, visits_per_move }
 import ./patterns { lay_out }
 import ./preference { prefer_wanted }
@@ -32,8 +33,8 @@ pub fn search(site: Site, effort: Int) -> List<VarietyId?> {
   lay_out_ignoring_counts(edit draft, effort, edit rng)
   uncounted = draft.cost
   bring_within_counts(edit draft, effort, edit rng)
-  if not draft.is_short { look_for_shortage(edit draft, uncounted, effort, edit rng) }
-  if draft.is_short { make_the_most_of_short_stock(edit draft, effort, edit rng) }
+  if not draft.is_short() { look_for_shortage(edit draft, uncounted, effort, edit rng) }
+  if draft.is_short() { make_the_most_of_short_stock(edit draft, effort, edit rng) }
   prefer_wanted(edit draft, edit rng)
   draft.pollinizer
 }
@@ -41,7 +42,7 @@ pub fn search(site: Site, effort: Int) -> List<VarietyId?> {
 // Plants as if no count could run out, so that a stock that's enough costs the plan nothing.
 fn lay_out_ignoring_counts(edit draft: Draft, effort: Int, edit rng: Rng) {
   // A stock that's known to be short leaves half of the time for its own stage.
-  visits = if draft.is_short { max_visits / 2 } else { max_visits }
+  visits = if draft.is_short() { max_visits / 2 } else { max_visits }
   rounds = count_rounds(draft.site, effort, visits)
   lay_out(edit draft, rounds, effort, edit rng)
   refine(edit draft, rounds, edit rng)
@@ -57,7 +58,7 @@ fn bring_within_counts(edit draft: Draft, effort: Int, edit rng: Rng) {
 
   // The stock may still be enough, if it's used with care.
   rounds = count_rounds(draft.site, effort, max_rationed_visits)
-  if not draft.is_short { refine(edit draft, rounds, edit rng) }
+  if not draft.is_short() { refine(edit draft, rounds, edit rng) }
 }
 
 // Leaves the draft declared short if the stock is, and otherwise as it was. `uncounted` is what
