@@ -1,8 +1,17 @@
 // A layout that's being worked on. It keeps count of who serves whom, so that a change to one spot
 // costs only a visit to the spots in its reach.
+//
+// A draft has two modes, which are independent, and it never leaves either: `declare_short` changes
+// its aims, and `ensure_rationed` holds what it may plant to the stock's counts.
 import ../orchard { VarietyId }
 import ./cost { Aims, Cost, Rank }
 import ./site { Site, SpotId }
+
+// What a draft keeps track of once it's rationed. It's too slow to keep up before then.
+type Rationing {
+  planted: List<Set<SpotId>>,  // where each variety is
+  displaced_count: Int,
+}
 
 pub type Draft {
   pub readonly site: read Site,
@@ -12,12 +21,8 @@ pub type Draft {
   // The new pollinizer on each spot, if the spot is given up.
   pub readonly pollinizer: List<VarietyId?>,
   planted_count: List<Int>,  // by variety
-  // Until this is set, the search plants a variety that has run out, as if there were more.
-  pub readonly is_rationed: Bool,
-  // Where each variety is planted. It's slow to keep up, so that's only done once it's rationed.
-  pub readonly planted: List<Set<SpotId>>,
-  // How many trees are displaced. This too is only kept up once it's rationed.
-  pub readonly displaced_count: Int,
+  // While this is none, `may_plant` allows a variety that has run out, as if there were more.
+  rationing: Rationing?,
   // How many donors the crop on each spot has, or would have if it weren't given up.
   donor_count: List<Int>,
   // Whether it had any in the grower's map.
@@ -42,9 +47,7 @@ pub fn Draft.new(site: Site) -> Draft {
     aims: :enough_stock,
     pollinizer: List.filled(size, none),
     planted_count: List.filled(site.no_variety, 0),
-    is_rationed: false,
-    planted: List.filled_by(site.no_variety, _ => Set<SpotId>()),
-    displaced_count: 0,
+    rationing: none,
     donor_count: List.filled(size, 0),
     was_served: List.filled(size, false),
     donor_sum: List.filled(size, 0),
@@ -79,6 +82,30 @@ pub fn Draft.declare_short(edit self) {
 
 pub fn Draft.rank(self) -> Rank { @cost.rank(@aims) }
 
+pub fn Draft.is_rationed(self) -> Bool { @rationing is not none }
+
+pub fn Draft.ensure_rationed(edit self) {
+  if @is_rationed() { return }
+
+  var planted = List.filled_by(@site.no_variety, _ => Set<SpotId>())
+  for spot in @site.crop_spots {
+    if @pollinizer[spot] is some(variety) { planted[variety].add(spot) }
+  }
+
+  displaced_count = @site.crop_spots.count(spot => @is_displaced(spot))
+  @rationing = Rationing { planted, displaced_count }
+}
+
+pub fn Draft.displaced_count(self) -> Int {
+  some(rationing) = @rationing else panic("only a rationed draft counts its displaced trees")
+  rationing.displaced_count
+}
+
+pub fn Draft.spots_with(self, variety: VarietyId) -> read Set<SpotId> {
+  some(rationing) = @rationing else panic("only a rationed draft lists where each variety is")
+  rationing.planted[variety]
+}
+
 fn Draft.needs_donor(self, spot: SpotId) -> Bool {
   @site.can_crop(spot) and @pollinizer[spot] is none
 }
@@ -97,26 +124,20 @@ pub fn Draft.has_left(self, variety: VarietyId, needed: Int = 1) -> Bool {
 // Whether the variety is known to have more left than any one patch could use.
 pub fn Draft.has_plenty(self, variety: VarietyId) -> Bool {
   count = @site.stock[variety] else return true
-  @is_rationed and count - @planted_count[variety] > @site.offsets.size
+  @is_rationed() and count - @planted_count[variety] > @site.offsets.size
 }
 
 pub fn Draft.is_overdrawn(self, variety: VarietyId) -> Bool {
   @site.stock[variety] is some(count) and @planted_count[variety] > count
 }
 
-pub fn Draft.may_plant(self, variety: VarietyId) -> Bool { not @is_rationed or @has_left(variety) }
+pub fn Draft.may_plant(self, variety: VarietyId) -> Bool {
+  not @is_rationed() or @has_left(variety)
+}
 
 // Returns the varieties that suit the spot's crop, and that may be planted.
 pub fn Draft.donors_to_plant(self, tree: SpotId) -> List<VarietyId> {
   @site.donors[@site.receiver[tree]].filter(donor => @may_plant(donor))
-}
-
-pub fn Draft.start_rationing(edit self) {
-  @is_rationed = true
-  @displaced_count = @site.crop_spots.count(spot => @is_displaced(spot))
-  for spot in @site.crop_spots {
-    if @pollinizer[spot] is some(variety) { @planted[variety].add(spot) }
-  }
 }
 
 // Whether the crop on the spot is unserved, or would be if it weren't given up.
@@ -133,7 +154,9 @@ pub fn Draft.is_displaced(self, spot: SpotId) -> Bool {
 
 fn Draft.variety_on(self, spot: SpotId) -> VarietyId { @pollinizer[spot] else @site.original[spot] }
 
+// Each change to a spot, or to its donors, comes between `remove_from_totals` and this.
 fn Draft.add_to_totals(edit self, tree: SpotId) {
+  @count_if_displaced(tree, 1)
   if @donor_count[tree] > 1 or not @needs_donor(tree) { return }
   if @donor_count[tree] == 1 {
     donor = @donor_sum[tree]
@@ -145,6 +168,7 @@ fn Draft.add_to_totals(edit self, tree: SpotId) {
 }
 
 fn Draft.remove_from_totals(edit self, tree: SpotId) {
+  @count_if_displaced(tree, -1)
   if @donor_count[tree] > 1 or not @needs_donor(tree) { return }
   if @donor_count[tree] == 1 {
     donor = @donor_sum[tree]
@@ -156,6 +180,11 @@ fn Draft.remove_from_totals(edit self, tree: SpotId) {
   }
 }
 
+fn Draft.count_if_displaced(edit self, tree: SpotId, change: Int) {
+  if not @is_rationed() or not @is_displaced(tree) { return }
+  if edit @rationing is some(rationing) { rationing.displaced_count += change }
+}
+
 fn Draft.is_needless(self, spot: SpotId) -> Bool {
   @dependents[spot] == 0 and @pollinizer[spot] is not none
 }
@@ -163,19 +192,13 @@ fn Draft.is_needless(self, spot: SpotId) -> Bool {
 fn Draft.record_planting(edit self, spot: SpotId, pollinizer: VarietyId?) {
   if @pollinizer[spot] is some(variety) {
     @planted_count[variety] -= 1
-    if @is_rationed {
-      @planted[variety].swap_remove(spot)
-      @displaced_count -= Int(@is_displaced(spot))
-    }
+    if edit @rationing is some(rationing) { rationing.planted[variety].swap_remove(spot) }
   }
 
   @pollinizer[spot] = pollinizer
   if pollinizer is some(variety) {
     @planted_count[variety] += 1
-    if @is_rationed {
-      @planted[variety].add(spot)
-      @displaced_count += Int(@is_displaced(spot))
-    }
+    if edit @rationing is some(rationing) { rationing.planted[variety].add(spot) }
   }
 }
 
@@ -200,11 +223,8 @@ pub fn Draft.plant(edit self, spot: SpotId, pollinizer: VarietyId?) {
     change = Int(suited_now[site.receiver[tree]]) - Int(suited_before[site.receiver[tree]])
     if change == 0 { continue }
     @remove_from_totals(tree)
-    may_be_displaced = @is_rationed and @pollinizer[tree] is not none
-    if may_be_displaced { @displaced_count -= Int(@is_displaced(tree)) }
     @donor_count[tree] += change
     @donor_sum[tree] += change * spot
-    if may_be_displaced { @displaced_count += Int(@is_displaced(tree)) }
     @add_to_totals(tree)
   }
 

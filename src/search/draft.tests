@@ -51,11 +51,12 @@ test "after any changes, the count of displaced trees is up to date" (seed: u32)
   site = Site.new(Orchard.new(random_tight_description(seed, 3, 4)))
   var draft = Draft.new(site), rng = random.new(seed)
   for step in 0..12 {
-    if step == 3 { draft.start_rationing() }
+    if step == 3 { draft.ensure_rationed() }
     spot = rng.choice(site.crop_spots) else return
     draft.plant(spot, if rng.chance(0.3) { none } else { rng.below(site.no_variety) })
-    if not draft.is_rationed { continue }
-    expect draft.displaced_count == site.crop_spots.count(tree => draft.is_displaced(tree))
+    if not draft.is_rationed() { continue }
+    displaced_count = site.crop_spots.count(tree => draft.is_displaced(tree))
+    expect draft.displaced_count() == displaced_count
   }
 }
 

@@ -63,12 +63,12 @@ fn rework_patches(edit draft: Draft, rounds: Int, edit rng: Rng) {
 // Reworks only the patches around displaced trees. Of two layouts that rank the same, it keeps the
 // one with fewer of those.
 pub fn spare_displaced(edit draft: Draft, max_rounds: Int, edit rng: Rng) {
-  require draft.is_rationed
+  require draft.is_rationed()
 
   site = draft.site
   displaced = site.crop_spots.filter(tree => draft.is_displaced(tree))
   for round in 0..min(max_rounds, rounds_per_displaced_tree * displaced.size) {
-    if draft.displaced_count == 0 { return }
+    if draft.displaced_count() == 0 { return }
 
     // Sparing a tree moves its neighbors' donor, and that may move their neighbors' too.
     var center = displaced[rng.below(displaced.size)]
@@ -76,9 +76,9 @@ pub fn spare_displaced(edit draft: Draft, max_rounds: Int, edit rng: Rng) {
       center = rng.choice(site.crop_spots_near(center)) else center
     }
 
-    before = (draft.rank(), draft.displaced_count)
+    before = (draft.rank(), draft.displaced_count())
     rework(edit draft, center, edit rng)
-    if (draft.rank(), draft.displaced_count) > before { draft.undo_to_mark() }
+    if (draft.rank(), draft.displaced_count()) > before { draft.undo_to_mark() }
   }
 }
 
@@ -126,7 +126,7 @@ fn clear_around(edit draft: Draft, center: SpotId) {
 // Takes up a pollinizer of the variety from anywhere in the orchard, and favors one that few trees
 // depend on.
 fn return_to_stock(edit draft: Draft, variety: VarietyId, edit rng: Rng) {
-  spots = draft.planted[variety]
+  spots = draft.spots_with(variety)
   var chosen = spots.key_at(rng.below(spots.size))
   for _ in 1..sample_size {
     other = spots.key_at(rng.below(spots.size))

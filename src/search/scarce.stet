@@ -11,7 +11,7 @@ pub fn lay_out_around_scarce(edit draft: Draft, rounds: Int, max_tries: Int, edi
   serve_the_rest(edit draft, edit rng)
 
   var only_scarce = Draft.new(draft.site)
-  only_scarce.start_rationing()
+  only_scarce.ensure_rationed()
   for spot in draft.site.crop_spots {
     variety = draft.pollinizer[spot] else continue
     if not draft.has_left(variety) { only_scarce.plant(spot, variety) }

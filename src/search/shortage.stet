@@ -82,7 +82,7 @@ pub fn may_hide_shortage(draft: Draft) -> Bool {
 // or plants fewer. Returns none if it finds no such layout, or if the stock isn't to blame.
 pub fn find_sparing_layout(take fullest: Draft, max_rounds: Int, edit rng: Rng) -> Draft? {
   // The stock is enough if it can spare them at no cost, or still has donors for them.
-  fullest.start_rationing()
+  fullest.ensure_rationed()
   spare_displaced(edit fullest, max_rounds, edit rng)
   taken_out = fullest.site.crop_spots.filter(tree => is_taken_out_for_want_of_stock(fullest, tree))
   if taken_out.is_empty() { return none }

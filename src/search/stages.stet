@@ -19,7 +19,7 @@ import ./site { Site }
 const rounds_per_tree = 10
 const max_visits = 5_000_000
 
-// Once it keeps to the counts, each further stage of the search goes on for this much longer.
+// Once the draft is rationed, each further stage of the search goes on for this much longer.
 const max_rationed_visits = max_visits / 4
 
 // Looking for a hidden shortage has two trials of this length.
@@ -53,7 +53,7 @@ fn bring_within_counts(edit draft: Draft, effort: Int, edit rng: Rng) {
   if not draft.site.wanted.any(variety => draft.is_overdrawn(variety)) { return }
 
   fit_to_stock(edit draft)
-  draft.start_rationing()
+  draft.ensure_rationed()
   fill_gaps(edit draft, edit rng)
 
   // The stock may still be enough, if it's used with care.
@@ -75,7 +75,7 @@ fn look_for_shortage(edit draft: Draft, uncounted: Cost, effort: Int, edit rng: 
 
 fn make_the_most_of_short_stock(edit draft: Draft, effort: Int, edit rng: Rng) {
   rounds = count_rounds(draft.site, effort, max_rationed_visits)
-  draft.start_rationing()
+  draft.ensure_rationed()
   lay_out_around_scarce(edit draft, rounds, effort, edit rng)
   refine(edit draft, rounds, edit rng)
 }
