@@ -135,9 +135,9 @@ pub fn Draft.may_plant(self, variety: VarietyId) -> Bool {
   not @is_rationed() or @has_left(variety)
 }
 
-// Returns the varieties that suit the spot's crop, and that may be planted.
-pub fn Draft.donors_to_plant(self, tree: SpotId) -> List<VarietyId> {
-  @site.donors[@site.receiver[tree]].filter(donor => @may_plant(donor))
+// Returns the varieties that suit the tree, and that may be planted now.
+pub fn Draft.plantable_donors_of(self, tree: SpotId) -> List<VarietyId> {
+  @site.stocked_donors_of(tree).filter(donor => @may_plant(donor))
 }
 
 // Whether the crop on the spot is unserved, or would be if it weren't given up.

@@ -30,19 +30,19 @@ pub fn fill_gaps(edit draft: Draft, edit rng: Rng) {
 // Returns none if no way to serve the tree is a gain.
 fn best_move(draft: Draft, tree: SpotId, edit rng: Rng) -> Move? {
   site = draft.site
-  donors = draft.donors_to_plant(tree)
+  donors = draft.plantable_donors_of(tree)
   if donors.is_empty() { return none }
 
   var candidates = site.crop_spots_near(tree)
   rng.shuffle(edit candidates)
 
-  var best: Move? = none, best_score = 0
+  var best: Move? = none, best_score = (0, 0)
   for spot in candidates.first_items(max_candidates) {
     for pollinizer in donors {
       gain = draft.gain(spot, pollinizer)
 
       // A tie goes to the spot that costs least, and then to the variety that's listed first.
-      score = 3 * (gain + crop_spared(draft, spot, pollinizer)) + cheapness(draft, spot)
+      score = (gain + crop_spared(draft, spot, pollinizer), cheapness(draft, spot))
       if gain > 0 and score > best_score { (best, best_score) = (Move { spot, pollinizer }, score) }
     }
   }
@@ -56,8 +56,8 @@ fn best_move(draft: Draft, tree: SpotId, edit rng: Rng) -> Move? {
 fn crop_spared(draft: Draft, spot: SpotId, pollinizer: VarietyId) -> Int {
   if not draft.is_short() or draft.is_served(spot) { return 0 }
   site = draft.site
-  may_crop_later = draft.is_unserved(spot)
-    and site.donors[site.receiver[spot]].any(donor => draft.may_plant(donor))
+  may_crop_later =
+    draft.is_unserved(spot) and site.stocked_donors_of(spot).any(donor => draft.may_plant(donor))
   if draft.has_plenty(pollinizer) and not may_crop_later { site.offsets.size } else { 1 }
 }
 

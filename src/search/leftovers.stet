@@ -31,7 +31,7 @@ pub fn try_every_spot(edit draft: Draft) {
 fn try_to_serve(edit draft: Draft, tree: SpotId) {
   site = draft.site
   before = draft.cost
-  for variety in draft.donors_to_plant(tree) {
+  for variety in draft.plantable_donors_of(tree) {
     for spot in site.crop_spots_near(tree) {
       if draft.gain(spot, variety) <= 0 { continue }
       draft.mark()

@@ -64,7 +64,7 @@ fn give_back_harmful(edit draft: Draft) {
 // A tree that a spare variety suits can still be served from another spot. One that only scarce
 // varieties suit outweighs all that a swap could cost those.
 fn weigh(draft: Draft) -> List<Int> {
-  draft.site.donors.map(donors => {
+  draft.site.stocked_donors.map(donors => {
     if donors.any(donor => draft.has_left(donor)) { 1 } else { draft.site.offsets.size + 2 }
   })
 }

@@ -44,7 +44,7 @@ fn rework_patches(edit draft: Draft, rounds: Int, edit rng: Rng) {
     if round % site.crop_spots.size == 0 {
       unserved = site.crop_spots.filter(tree => {
         draft.is_unserved(tree)
-          and not site.donors[site.receiver[tree]].is_empty()
+          and not site.stocked_donors_of(tree).is_empty()
           and not site.crop_spots_near(tree).is_empty()
       })
     }
@@ -98,7 +98,7 @@ fn rework(edit draft: Draft, tree: SpotId, edit rng: Rng) {
 
   // The greedy step never makes a move that only pays off later, so one is made at random.
   if site.can_crop(tree) and rng.chance(0.5) {
-    pollinizer = rng.choice(site.donors[site.receiver[tree]])
+    pollinizer = rng.choice(site.stocked_donors_of(tree))
     if pollinizer is some(variety) and not draft.may_plant(variety) {
       return_to_stock(edit draft, variety, edit rng)
     }

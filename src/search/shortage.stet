@@ -35,7 +35,7 @@ pub fn counts_show_shortage(empty: Draft) -> Bool {
 fn outnumbers_stock(empty: Draft, receiver: VarietyId) -> Bool {
   site = empty.site
   var most_reached: i128 = 0
-  for donor in site.donors[receiver] {
+  for donor in site.stocked_donors[receiver] {
     count = site.stock[donor] else return false
 
     // A pollinizer accounts for the trees in its reach, and for the one that it replaces.
@@ -74,7 +74,7 @@ pub fn layout_shows_shortage(draft: Draft, uncounted: Cost) -> Bool {
 pub fn may_hide_shortage(draft: Draft) -> Bool {
   displaced = draft.site.crop_spots.filter(tree => draft.is_displaced(tree))
   not displaced.all(tree => {
-    draft.site.donors[draft.site.receiver[tree]].any(donor => draft.has_left(donor, displaced.size))
+    draft.site.stocked_donors_of(tree).any(donor => draft.has_left(donor, displaced.size))
   })
 }
 
@@ -116,15 +116,14 @@ fn saves_served_trees(sparing: Draft, fullest: Draft, empty: Draft) -> Bool {
 
 // Whether the tree is unserved, and has room for a variety that suits it.
 fn only_lacks_a_donor(draft: Draft, tree: SpotId) -> Bool {
-  draft.is_unserved(tree)
-    and draft.would_help(draft.site.suitable_varieties[draft.site.receiver[tree]], tree)
+  draft.is_unserved(tree) and draft.would_help(draft.site.donors_of(tree), tree)
 }
 
 // Whether the tree only lacks a donor, and none that may be planted would help.
 fn is_unserved_for_want_of_stock(draft: Draft, tree: SpotId) -> Bool {
   if not draft.is_unserved(tree) { return false }
-  plantable = draft.donors_to_plant(tree)
-  plantable != draft.site.suitable_varieties[draft.site.receiver[tree]]
+  plantable = draft.plantable_donors_of(tree)
+  plantable != draft.site.donors_of(tree)
     and only_lacks_a_donor(draft, tree)
     and not draft.would_help(plantable, tree)
 }
@@ -134,5 +133,5 @@ fn is_taken_out_for_want_of_stock(draft: Draft, tree: SpotId) -> Bool {
 }
 
 fn is_out_of_donors(draft: Draft, tree: SpotId) -> Bool {
-  not draft.site.donors[draft.site.receiver[tree]].any(donor => draft.has_left(donor))
+  not draft.site.stocked_donors_of(tree).any(donor => draft.has_left(donor))
 }

@@ -18,11 +18,9 @@ pub type Site {
   // no variety suits is left out, or the search would give up its spot just to be rid of it.
   pub readonly receiver: List<VarietyId>,
   pub readonly is_crop: List<Bool>,
-  // For each receiver, the varieties in stock that suit it.
-  pub readonly donors: List<List<VarietyId>>,
-  // The same, whether they're in stock or not.
-  pub readonly suitable_varieties: List<List<VarietyId>>,
-  // The most of those that one receiver has.
+  // For each receiver, those of its `donors` that the stock has any of.
+  pub readonly stocked_donors: List<List<VarietyId>>,
+  // The most donors that one receiver has, in stock or not.
   pub readonly max_donors: Int,
   // How many trees of each variety can be planted, or none if it's unlimited.
   pub readonly stock: List<Count?>,
@@ -30,9 +28,12 @@ pub type Site {
   pub readonly wanted: List<VarietyId>,
   // An id past the last variety's, which suits nothing and which nothing suits.
   pub readonly no_variety: VarietyId,
-  // For each variety, whether some varieties suit it, and none of those is unlimited.
+  // For each receiver, the varieties that suit it, in stock or not, as in `Orchard.donors_for`.
+  donors: List<List<VarietyId>>,
+  // The same as one flat table for the inner loops, by donor and then by receiver.
+  donor_table: List<Bool>,
+  // For each receiver, whether it has donors, and none of them is unlimited.
   has_limited_donors: List<Bool>,
-  suitable: List<Bool>,  // by donor, and then by receiver
   width: Int,
   first_spot: SpotId,
 }
@@ -46,7 +47,7 @@ pub fn Site.new(orchard: Orchard) -> Site {
   width = grid.column_count + column_margin
   size = (grid.row_count + 2 * row_margin) * width + column_margin
   no_variety = orchard.varieties.size
-  suited = List.filled_by(no_variety, receiver => orchard.donors_for(receiver))
+  donors = List.filled_by(no_variety, receiver => orchard.donors_for(receiver))
   stock = List.filled_by(no_variety, variety => orchard.trees_left(variety))
   var site = Site {
     grid,
@@ -55,22 +56,22 @@ pub fn Site.new(orchard: Orchard) -> Site {
     original: List.filled(size, no_variety),
     receiver: List.filled(size, no_variety),
     is_crop: List.filled(size, false),
-    donors: suited.map(donors => donors.filter(donor => stock[donor] != 0)),
-    suitable_varieties: suited,
-    max_donors: suited.map(donors => donors.size).max() else 0,
-    has_limited_donors: suited.map(donors => {
-      not donors.is_empty() and donors.all(donor => stock[donor] is not none)
+    stocked_donors: donors.map(list => list.filter(donor => stock[donor] != 0)),
+    max_donors: donors.map(list => list.size).max() else 0,
+    donors,
+    donor_table: List.filled((no_variety + 1) * (no_variety + 1), false),
+    has_limited_donors: donors.map(list => {
+      not list.is_empty() and list.all(donor => stock[donor] is not none)
     }),
     stock,
     wanted: orchard.wanted_varieties(),
     no_variety,
-    suitable: List.filled((no_variety + 1) * (no_variety + 1), false),
     width,
     first_spot: row_margin * width + column_margin,
   }
 
   for receiver in 0..no_variety {
-    for donor in suited[receiver] { site.suitable[donor * (no_variety + 1) + receiver] = true }
+    for donor in donors[receiver] { site.donor_table[donor * (no_variety + 1) + receiver] = true }
   }
 
   for row, spots in orchard.rows {
@@ -80,7 +81,7 @@ pub fn Site.new(orchard: Orchard) -> Site {
       :crop(variety) = content else continue
       site.crop_spots.push(spot)
       site.is_crop[spot] = true
-      if not suited[variety].is_empty() { site.receiver[spot] = variety }
+      if not donors[variety].is_empty() { site.receiver[spot] = variety }
     }
   }
 
@@ -116,10 +117,18 @@ pub fn Site.crop_spots_near(self, center: SpotId) -> List<SpotId> {
   @offsets.map(offset => center + offset).filter(spot => @is_crop[spot])
 }
 
+// Returns the varieties that suit the tree, in stock or not.
+pub fn Site.donors_of(self, tree: SpotId) -> [VarietyId] { @donors[@receiver[tree]] }
+
+// Returns the varieties that suit the tree, and that the stock has any of.
+pub fn Site.stocked_donors_of(self, tree: SpotId) -> [VarietyId] {
+  @stocked_donors[@receiver[tree]]
+}
+
 // Says for each receiver whether `donor` suits it.
 pub fn Site.suited_by(self, donor: VarietyId) -> [Bool] {
   count = @no_variety + 1
-  @suitable[donor * count..(donor + 1) * count]
+  @donor_table[donor * count..(donor + 1) * count]
 }
 
 // Whether what the grower has on `spot` suits a tree in its reach.
