@@ -154,8 +154,9 @@ pub fn Draft.is_displaced(self, spot: SpotId) -> Bool {
 
 fn Draft.variety_on(self, spot: SpotId) -> VarietyId { @pollinizer[spot] else @site.original[spot] }
 
-// Each change to a spot, or to its donors, comes between `remove_from_totals` and this.
-fn Draft.add_to_totals(edit self, tree: SpotId) {
+// Each change to a spot, or to its donors, comes between `remove_from_totals` and this. Both are
+// inline, since `plant` calls them for each tree in reach.
+inline fn Draft.add_to_totals(edit self, tree: SpotId) {
   @count_if_displaced(tree, 1)
   if @donor_count[tree] > 1 or not @needs_donor(tree) { return }
   if @donor_count[tree] == 1 {
@@ -167,7 +168,7 @@ fn Draft.add_to_totals(edit self, tree: SpotId) {
   }
 }
 
-fn Draft.remove_from_totals(edit self, tree: SpotId) {
+inline fn Draft.remove_from_totals(edit self, tree: SpotId) {
   @count_if_displaced(tree, -1)
   if @donor_count[tree] > 1 or not @needs_donor(tree) { return }
   if @donor_count[tree] == 1 {
@@ -180,7 +181,7 @@ fn Draft.remove_from_totals(edit self, tree: SpotId) {
   }
 }
 
-fn Draft.count_if_displaced(edit self, tree: SpotId, change: Int) {
+inline fn Draft.count_if_displaced(edit self, tree: SpotId, change: Int) {
   if not @is_rationed() or not @is_displaced(tree) { return }
   if edit @rationing is some(rationing) { rationing.displaced_count += change }
 }
