@@ -2,19 +2,27 @@
 import server/scenarios {
   CommandResult, check_all_or_nothing, read_file, run_command, start_command,
 }
+import ./grid { Distance }
+import ./json_samples { OrchardFile, variety_json }
 
-fn orchard_json(row: Str) -> Text {
-  `{"row_spacing": 4, "tree_spacing": 2.5, "max_distance": 3, "min_shared_days": 2, "varieties": [`
-    + `{"name": "Gala", "code": "G", "bloom": {"first": "2027-04-10", "last": "2027-04-20"}},`
-    + `{"name": "Crab", "code": "C", "bloom": {"first": "2027-04-18", "last": "2027-04-25"},`
-    + ` "fertilizes": ["Gala"]}], "map": ["`
-    + row
-    + `"]}`
+// Runs a test's commands on a machine whose file `in` has the orchard.
+fn with_orchard(orchard: OrchardFile, scene: fn()) {
+  scenarios.run(main, autostart: false, files: [("in", orchard.json()[..])], scene)
 }
 
-// Runs a test's commands on a machine whose file `in` has an orchard of one row.
-fn with_orchard(row: Str, scene: fn()) {
-  scenarios.run(main, autostart: false, files: [("in", orchard_json(row)[..])], scene)
+// Returns the file `planned`, without its white space.
+fn read_planned() -> Text {
+  (read_file("planned") else panic("it was saved")).words().list().join("")
+}
+
+// Crab suits Gala.
+fn gala_row(row: Str) -> OrchardFile {
+  OrchardFile {
+    tree_spacing: 2.5,
+    min_shared_days: 2,
+    varieties: [variety_json("Gala", 10, 20), variety_json("Crab", 18, 25, ["Gala"])],
+    map: "[\"{row}\"]",
+  }
 }
 
 const full_report = """
@@ -44,15 +52,15 @@ fn planned_report() -> Text {
 }
 
 test "check reads a file or standard input" with scenarios {
-  with_orchard("G *C G", () => {
+  with_orchard(gala_row("G *C G"), () => {
     expect run_command("check in") == CommandResult { stdout: full_report }
-    expect run_command("check -", input: orchard_json("G *C G"))
+    expect run_command("check -", input: gala_row("G *C G").json())
       == CommandResult { stdout: full_report }
   })
 }
 
 test "check exits with 1 if a tree is unserved" with scenarios {
-  with_orchard("*C G G", () => {
+  with_orchard(gala_row("*C G G"), () => {
     result = run_command("check in")
     expect result.exit_code == 1 and result.stderr == ""
     expect result.stdout.contains(
@@ -62,7 +70,7 @@ test "check exits with 1 if a tree is unserved" with scenarios {
 }
 
 test "plan prints its layout, and check agrees with what it saved" with scenarios {
-  with_orchard("G G G", () => {
+  with_orchard(gala_row("G G G"), () => {
     expect run_command("plan in") == CommandResult { stdout: planned_report() }
     expect run_command("plan in --out planned") == CommandResult { stdout: planned_report() }
     expect run_command("check planned") == CommandResult { stdout: full_report }
@@ -71,7 +79,7 @@ test "plan prints its layout, and check agrees with what it saved" with scenario
 }
 
 test "plan exits with 1 if it finds no full layout, and still saves the best" with scenarios {
-  with_orchard("G G G . G", () => {
+  with_orchard(gala_row("G G G . G"), () => {
     result = run_command("plan in -o planned")
     expect result.exit_code == 1
     expect result.stdout.contains("Gala at row 1, spot 5: there is no other usable spot in reach.")
@@ -83,32 +91,32 @@ test "plan exits with 1 if it finds no full layout, and still saves the best" wi
 }
 
 test "plan won't overwrite its input" with scenarios {
-  with_orchard("G G G", () => {
+  with_orchard(gala_row("G G G"), () => {
     expect run_command("plan in -o ./in")
       == CommandResult { exit_code: 2, stderr: "pollinizer: --out would overwrite the input\n" }
-    expect read_file("in") == orchard_json("G G G")
+    expect read_file("in") == gala_row("G G G").json()
   })
 }
 
 test "plan won't overwrite a file whose bytes were piped to it" with scenarios {
-  with_orchard("G G G", () => {
-    expect run_command("plan - -o in", input: orchard_json("G G G"))
+  with_orchard(gala_row("G G G"), () => {
+    expect run_command("plan - -o in", input: gala_row("G G G").json())
       == CommandResult { exit_code: 2, stderr: "pollinizer: --out would overwrite the input\n" }
-    expect read_file("in") == orchard_json("G G G")
+    expect read_file("in") == gala_row("G G G").json()
   })
 }
 
 test "plan saves a piped orchard to a new file, or over another of the same size" with scenarios {
-  with_orchard("G G .", () => {
+  with_orchard(gala_row("G G ."), () => {
     out = each("new", "in")
-    expect run_command("plan - -o {out}", input: orchard_json("G G G"))
+    expect run_command("plan - -o {out}", input: gala_row("G G G").json())
       == CommandResult { stdout: planned_report() }
     expect run_command("check {out}") == CommandResult { stdout: full_report }
   })
 }
 
 test "plan exits with 3 if it can't save" with scenarios {
-  with_orchard("G G G", () => {
+  with_orchard(gala_row("G G G"), () => {
     expect run_command("plan in -o no/planned") == CommandResult {
       exit_code: 3,
       stderr: "pollinizer: the plan wasn't saved: \"no/planned\": no such file or folder\n",
@@ -117,11 +125,13 @@ test "plan exits with 3 if it can't save" with scenarios {
 }
 
 test "whatever fails, a plan is saved whole or not at all" with scenarios {
-  with_orchard("G G G", () => check_all_or_nothing("plan in -o planned", reads: ["check planned"]))
+  with_orchard(gala_row("G G G"), () => check_all_or_nothing("plan in -o planned", reads: [
+    "check planned",
+  ]))
 }
 
 test "bad input exits with 2, and prints no report" with scenarios {
-  with_orchard("G X", () => {
+  with_orchard(gala_row("G X"), () => {
     expect run_command("check in") == CommandResult {
       exit_code: 2,
       stderr: "pollinizer: in: row 1, spot 2: no variety has the code \"X\"\n",
@@ -134,86 +144,70 @@ test "bad input exits with 2, and prints no report" with scenarios {
 }
 
 test "a reader that goes away ends the tool with 141" with scenarios {
-  with_orchard("G *C G", () => {
+  with_orchard(gala_row("G *C G"), () => {
     process = start_command("check in")
     process.close_output()
     expect process.wait_for_exit(1m) == 141
   })
 }
 
-fn variety_json(name: Str, first: Int, last: Int, fertilizes: Str) -> Text {
-  `{"name": "`
-    + name
-    + `", "code": "`
-    + name[..1]
-    + `", "fertilizes": `
-    + fertilizes
-    + `, "bloom": {"first": "2027-04-`
-    + first.zero_pad(2)
-    + `", "last": "2027-04-`
-    + last.zero_pad(2)
-    + `"}}`
-}
-
 // Snowdrift suits both crops. Manchurian's bloom ends too early for Fuji.
 fn two_crabs() -> List<Text> {
   [
-    variety_json("Gala", 13, 23, "[]"),
-    variety_json("Fuji", 16, 26, "[]"),
-    variety_json("Manchurian", 8, 17, `["Gala", "Fuji"]`),
-    variety_json("Snowdrift", 16, 28, `["Gala", "Fuji"]`),
+    variety_json("Gala", 13, 23),
+    variety_json("Fuji", 16, 26),
+    variety_json("Manchurian", 8, 17, ["Gala", "Fuji"]),
+    variety_json("Snowdrift", 16, 28, ["Gala", "Fuji"]),
   ]
 }
 
-// Runs a test's commands on a machine whose file `in` has this orchard. A tree reaches only the
-// two beside it in its row.
-fn with_nursery(varieties: [Text], stock: Str?, map: Str, scene: fn()) {
-  var source = `{"row_spacing": 4, "tree_spacing": 3, "max_distance": 3, "min_shared_days": 3, `
-  if stock is some(entries) { source.add(`"stock": ` + entries + ", ") }
-  source.add(`"varieties": [` + varieties.join(", ") + `], "map": ` + map + "}")
-  scenarios.run(main, autostart: false, files: [("in", source[..])], scene)
-}
-
 test "the most wanted variety is ordered, and an old pollinizer takes no stock" with scenarios {
-  with_nursery(
-    two_crabs(),
-    `[{"variety": "Snowdrift", "count": 5}, {"variety": "Manchurian", "count": 2}]`,
-    `["G *M G . G G G"]`,
-    () => {
-      report = """
-        Donors
-        Gala at row 1, spot 1: Manchurian at row 1, spot 2 (3 away, 5 days of shared bloom)
-        Gala at row 1, spot 3: Manchurian at row 1, spot 2 (3 away, 5 days of shared bloom)
-        Gala at row 1, spot 5: Snowdrift at row 1, spot 6 (3 away, 8 days of shared bloom)
-        Gala at row 1, spot 7: Snowdrift at row 1, spot 6 (3 away, 8 days of shared bloom)
+  orchard = OrchardFile {
+    varieties: two_crabs(),
+    stock: `[{"variety": "Snowdrift", "count": 5}, {"variety": "Manchurian", "count": 2}]`,
+    map: `["G *M G . G G G"]`,
+  }
 
-        Layout (* pollinizer, . unusable, ! unserved)
-            1   2   3   4   5   6   7
-        1   G  *M   G   .   G  *S   G
+  with_orchard(orchard, () => {
+    report = """
+      Donors
+      Gala at row 1, spot 1: Manchurian at row 1, spot 2 (3 away, 5 days of shared bloom)
+      Gala at row 1, spot 3: Manchurian at row 1, spot 2 (3 away, 5 days of shared bloom)
+      Gala at row 1, spot 5: Snowdrift at row 1, spot 6 (3 away, 8 days of shared bloom)
+      Gala at row 1, spot 7: Snowdrift at row 1, spot 6 (3 away, 8 days of shared bloom)
 
-        Variety     Code  Cropping  Pollinizers
-        Gala        G            4            0
-        Fuji        F            0            0
-        Manchurian  M            0            1
-        Snowdrift   S            0            1
+      Layout (* pollinizer, . unusable, ! unserved)
+          1   2   3   4   5   6   7
+      1   G  *M   G   .   G  *S   G
 
-        Order
-        Snowdrift: 1 tree, 4 left in stock
+      Variety     Code  Cropping  Pollinizers
+      Gala        G            4            0
+      Fuji        F            0            0
+      Manchurian  M            0            1
+      Snowdrift   S            0            1
 
-        Planting
-        Row 1, spot 6: Snowdrift in place of Gala
+      Order
+      Snowdrift: 1 tree, 4 left in stock
 
-        Pollinizers: 2 of 6 usable spots.
-        Every cropping tree has a donor.
+      Planting
+      Row 1, spot 6: Snowdrift in place of Gala
 
-        """
-      expect run_command("plan in") == CommandResult { stdout: report }
-    },
-  )
+      Pollinizers: 2 of 6 usable spots.
+      Every cropping tree has a donor.
+
+      """
+    expect run_command("plan in") == CommandResult { stdout: report }
+  })
 }
 
 test "short stock serves the most trees, and planning again doesn't spend it twice" with scenarios {
-  with_nursery(two_crabs(), `[{"variety": "Snowdrift", "count": 1}]`, `["G G . G G G"]`, () => {
+  orchard = OrchardFile {
+    varieties: two_crabs(),
+    stock: `[{"variety": "Snowdrift", "count": 1}]`,
+    map: `["G G . G G G"]`,
+  }
+
+  with_orchard(orchard, () => {
     report = """
       Donors
       Gala at row 1, spot 4: Snowdrift at row 1, spot 5 (3 away, 8 days of shared bloom)
@@ -253,51 +247,53 @@ test "short stock serves the most trees, and planning again doesn't spend it twi
 }
 
 test "a scarce variety is kept for the trees that no other suits" with scenarios {
-  with_nursery(
-    two_crabs(),
-    `[{"variety": "Snowdrift", "count": 1}, {"variety": "Manchurian"}]`,
-    `["G G G G G G", "F F F . . ."]`,
-    () => {
-      report = """
-        Donors
-        Gala at row 1, spot 1: Manchurian at row 1, spot 2 (3 away, 5 days of shared bloom)
-        Gala at row 1, spot 3: Manchurian at row 1, spot 2 (3 away, 5 days of shared bloom)
-        Gala at row 1, spot 4: Manchurian at row 1, spot 5 (3 away, 5 days of shared bloom)
-        Gala at row 1, spot 6: Manchurian at row 1, spot 5 (3 away, 5 days of shared bloom)
-        Fuji at row 2, spot 1: Snowdrift at row 2, spot 2 (3 away, 11 days of shared bloom)
-        Fuji at row 2, spot 3: Snowdrift at row 2, spot 2 (3 away, 11 days of shared bloom)
+  orchard = OrchardFile {
+    varieties: two_crabs(),
+    stock: `[{"variety": "Snowdrift", "count": 1}, {"variety": "Manchurian"}]`,
+    map: `["G G G G G G", "F F F . . ."]`,
+  }
 
-        Layout (* pollinizer, . unusable, ! unserved)
-            1   2   3   4   5   6
-        1   G  *M   G   G  *M   G
-        2   F  *S   F   .   .   .
+  with_orchard(orchard, () => {
+    report = """
+      Donors
+      Gala at row 1, spot 1: Manchurian at row 1, spot 2 (3 away, 5 days of shared bloom)
+      Gala at row 1, spot 3: Manchurian at row 1, spot 2 (3 away, 5 days of shared bloom)
+      Gala at row 1, spot 4: Manchurian at row 1, spot 5 (3 away, 5 days of shared bloom)
+      Gala at row 1, spot 6: Manchurian at row 1, spot 5 (3 away, 5 days of shared bloom)
+      Fuji at row 2, spot 1: Snowdrift at row 2, spot 2 (3 away, 11 days of shared bloom)
+      Fuji at row 2, spot 3: Snowdrift at row 2, spot 2 (3 away, 11 days of shared bloom)
 
-        Variety     Code  Cropping  Pollinizers
-        Gala        G            4            0
-        Fuji        F            2            0
-        Manchurian  M            0            2
-        Snowdrift   S            0            1
+      Layout (* pollinizer, . unusable, ! unserved)
+          1   2   3   4   5   6
+      1   G  *M   G   G  *M   G
+      2   F  *S   F   .   .   .
 
-        Order
-        Snowdrift: 1 tree, 0 left in stock
-        Manchurian: 2 trees
+      Variety     Code  Cropping  Pollinizers
+      Gala        G            4            0
+      Fuji        F            2            0
+      Manchurian  M            0            2
+      Snowdrift   S            0            1
 
-        Planting
-        Row 1, spot 2: Manchurian in place of Gala
-        Row 1, spot 5: Manchurian in place of Gala
-        Row 2, spot 2: Snowdrift in place of Fuji
+      Order
+      Snowdrift: 1 tree, 0 left in stock
+      Manchurian: 2 trees
 
-        Pollinizers: 3 of 9 usable spots.
-        Every cropping tree has a donor.
+      Planting
+      Row 1, spot 2: Manchurian in place of Gala
+      Row 1, spot 5: Manchurian in place of Gala
+      Row 2, spot 2: Snowdrift in place of Fuji
 
-        """
-      expect run_command("plan in") == CommandResult { stdout: report }
-    },
-  )
+      Pollinizers: 3 of 9 usable spots.
+      Every cropping tree has a donor.
+
+      """
+    expect run_command("plan in") == CommandResult { stdout: report }
+  })
 }
 
 test "without a stock, varieties are wanted in the order that they're listed" with scenarios {
-  with_nursery(two_crabs(), none, `["G F F", "G G G"]`, () => {
+  orchard = OrchardFile { varieties: two_crabs(), map: `["G F F", "G G G"]` }
+  with_orchard(orchard, () => {
     report = """
       Donors
       Gala at row 1, spot 1: Snowdrift at row 1, spot 2 (3 away, 8 days of shared bloom)
@@ -333,8 +329,9 @@ test "without a stock, varieties are wanted in the order that they're listed" wi
 }
 
 test "check goes by the file's stock" with scenarios {
-  varieties = two_crabs() + [variety_json("Rome", 20, 30, "[]")]
-  with_nursery(varieties, `[]`, `["G *S G G R . F"]`, () => {
+  varieties = two_crabs() + [variety_json("Rome", 20, 30)]
+  orchard = OrchardFile { varieties, stock: `[]`, map: `["G *S G G R . F"]` }
+  with_orchard(orchard, () => {
     report = """
       Donors
       Gala at row 1, spot 1: Snowdrift at row 1, spot 2 (3 away, 8 days of shared bloom)
@@ -366,73 +363,76 @@ test "check goes by the file's stock" with scenarios {
 
 test "a plan says so if it had the stock and no spot" with scenarios {
   varieties = [
-    variety_json("Rome", 18, 28, `["Gala"]`),
-    variety_json("Gala", 13, 23, `["Jonagold"]`),
-    variety_json("Jonagold", 14, 24, `["Rome", "Gala"], "has_sterile_pollen": true`),
-    variety_json("Snowdrift", 16, 28, `["Rome"]`),
+    variety_json("Rome", 18, 28, ["Gala"]),
+    variety_json("Gala", 13, 23, ["Jonagold"]),
+    variety_json("Jonagold", 14, 24, ["Rome", "Gala"], has_sterile_pollen: true),
+    variety_json("Snowdrift", 16, 28, ["Rome"]),
   ]
 
-  with_nursery(
+  orchard = OrchardFile {
     varieties,
-    `[{"variety": "Jonagold"}, {"variety": "Snowdrift", "count": 3}]`,
-    `["R G J"]`,
-    () => {
-      report = """
-        Donors
-        Gala at row 1, spot 2: Rome at row 1, spot 1 (3 away, 6 days of shared bloom)
-        Jonagold at row 1, spot 3: Gala at row 1, spot 2 (3 away, 10 days of shared bloom)
+    stock: `[{"variety": "Jonagold"}, {"variety": "Snowdrift", "count": 3}]`,
+    map: `["R G J"]`,
+  }
 
-        Layout (* pollinizer, . unusable, ! unserved)
-            1   2   3
-        1  !R   G   J
+  with_orchard(orchard, () => {
+    report = """
+      Donors
+      Gala at row 1, spot 2: Rome at row 1, spot 1 (3 away, 6 days of shared bloom)
+      Jonagold at row 1, spot 3: Gala at row 1, spot 2 (3 away, 10 days of shared bloom)
 
-        Variety    Code  Cropping  Pollinizers
-        Rome       R            1            0
-        Gala       G            1            0
-        Jonagold   J            1            0
-        Snowdrift  S            0            0
+      Layout (* pollinizer, . unusable, ! unserved)
+          1   2   3
+      1  !R   G   J
 
-        Unserved
-        Rome at row 1, spot 1: there is no Snowdrift in reach, and Gala can't fertilize it.
+      Variety    Code  Cropping  Pollinizers
+      Rome       R            1            0
+      Gala       G            1            0
+      Jonagold   J            1            0
+      Snowdrift  S            0            0
 
-        Pollinizers: 0 of 3 usable spots.
-        Unserved: 1 of 3 cropping trees.
-        No full layout was found.
-        Where a donor is missing, the search found no spot in reach that could be spared for it.
+      Unserved
+      Rome at row 1, spot 1: there is no Snowdrift in reach, and Gala can't fertilize it.
 
-        """
-      expect run_command("plan in") == CommandResult { exit_code: 1, stdout: report }
-    },
-  )
+      Pollinizers: 0 of 3 usable spots.
+      Unserved: 1 of 3 cropping trees.
+      No full layout was found.
+      Where a donor is missing, the search found no spot in reach that could be spared for it.
+
+      """
+    expect run_command("plan in") == CommandResult { exit_code: 1, stdout: report }
+  })
 }
 
 test "an unknown variety in stock is bad input" with scenarios {
-  with_nursery(
-    two_crabs(),
-    `[{"variety": "Snowdrift", "count": 5}, {"variety": "Evereste", "count": 5}]`,
-    `["G G G"]`,
-    () => {
-      expect run_command("plan in") == CommandResult {
-        exit_code: 2,
-        stderr: "pollinizer: in: the stock has \"Evereste\", which isn't a variety\n",
-      }
-    },
-  )
+  orchard = OrchardFile {
+    varieties: two_crabs(),
+    stock: `[{"variety": "Snowdrift", "count": 5}, {"variety": "Evereste", "count": 5}]`,
+    map: `["G G G"]`,
+  }
+
+  with_orchard(orchard, () => {
+    expect run_command("plan in") == CommandResult {
+      exit_code: 2,
+      stderr: "pollinizer: in: the stock has \"Evereste\", which isn't a variety\n",
+    }
+  })
 }
 
 test "the saved stock has what's left, and keeps its order and its unlimited entries"
     with scenarios {
   stock =
     `[{"variety":"Snowdrift","count":1},{"variety":"Gala","count":7},{"variety":"Manchurian"}]`
-  with_nursery(two_crabs(), stock, `["G G G . F F F"]`, () => {
+  orchard = OrchardFile { varieties: two_crabs(), stock, map: `["G G G . F F F"]` }
+  with_orchard(orchard, () => {
     expect run_command("plan in --out planned").exit_code == 0
-    saved = read_file("planned") else panic("it was saved")
-    expect saved.words().list().join("").contains(`"stock":` + stock.replace(":1", ":0") + ",")
+    expect read_planned().contains(`"stock":` + stock.replace(":1", ":0") + ",")
   })
 }
 
 test "an empty stock plants nothing, and is saved empty" with scenarios {
-  with_nursery(two_crabs(), "[]", `["G G G"]`, () => {
+  orchard = OrchardFile { varieties: two_crabs(), stock: "[]", map: `["G G G"]` }
+  with_orchard(orchard, () => {
     result = run_command("plan in --out planned")
     checked = run_command("check in")
     expect result
@@ -441,24 +441,26 @@ test "an empty stock plants nothing, and is saved empty" with scenarios {
   })
 }
 
-// Manchurian suits Gravenstein, but only Snowdrift blooms late enough for Rome. The trees in a row
-// are 3 apart.
-fn with_late_romes(row_spacing: Int, max_distance: Int, stock: Str, map: Str, scene: fn()) {
-  varieties = [
-    variety_json("Gravenstein", 5, 13, `[], "has_sterile_pollen": true`),
-    variety_json("Rome", 20, 29, `["Gravenstein"]`),
-    variety_json("Manchurian", 4, 14, `["Gravenstein", "Rome"]`),
-    variety_json("Snowdrift", 18, 29, `["Gravenstein", "Rome"]`),
+// Manchurian suits Gravenstein, but only Snowdrift blooms late enough for Rome.
+fn late_romes() -> List<Text> {
+  [
+    variety_json("Gravenstein", 5, 13, has_sterile_pollen: true),
+    variety_json("Rome", 20, 29, ["Gravenstein"]),
+    variety_json("Manchurian", 4, 14, ["Gravenstein", "Rome"]),
+    variety_json("Snowdrift", 18, 29, ["Gravenstein", "Rome"]),
   ]
-
-  var source = `{"tree_spacing": 3, "min_shared_days": 3, "stock": ` + stock
-  source.add(`, "row_spacing": ` + "{row_spacing}" + `, "max_distance": ` + "{max_distance}")
-  source.add(`, "varieties": [` + varieties.join(", ") + `], "map": ` + map + "}")
-  scenarios.run(main, autostart: false, files: [("in", source[..])], scene)
 }
 
 test "one tree is ordered where two would serve no more" with scenarios {
-  with_late_romes(3, 6, `[{"variety": "Manchurian"}]`, `["R G R G R"]`, () => {
+  orchard = OrchardFile {
+    row_spacing: 3,
+    max_distance: 6,
+    varieties: late_romes(),
+    stock: `[{"variety": "Manchurian"}]`,
+    map: `["R G R G R"]`,
+  }
+
+  with_orchard(orchard, () => {
     report = """
       Donors
       Gravenstein at row 1, spot 2: Manchurian at row 1, spot 3 (3 away, 9 days of shared bloom)
@@ -495,7 +497,14 @@ test "one tree is ordered where two would serve no more" with scenarios {
 
 test "planning again from short stock orders nothing more" with scenarios {
   stock = `[{"variety":"Snowdrift","count":0},{"variety":"Manchurian","count":5}]`
-  with_late_romes(4, 5, stock, `["G G G", "R R R", "G G G"]`, () => {
+  orchard = OrchardFile {
+    max_distance: 5,
+    varieties: late_romes(),
+    stock,
+    map: `["G G G", "R R R", "G G G"]`,
+  }
+
+  with_orchard(orchard, () => {
     report = """
       Donors
       Gravenstein at row 1, spot 1: Manchurian at row 2, spot 2 (5 away, 9 days of shared bloom)
@@ -533,7 +542,7 @@ test "planning again from short stock orders nothing more" with scenarios {
 
       """
     expect run_command("plan in --out planned") == CommandResult { exit_code: 1, stdout: report }
-    saved = (read_file("planned") else panic("it was saved")).words().list().join("")
+    saved = read_planned()
     expect saved.contains(`"stock":` + stock.replace(":5", ":4") + ",")
     expect saved.contains(`"map":["GGG","R*MR","GGG"]`)
 
@@ -544,24 +553,20 @@ test "planning again from short stock orders nothing more" with scenarios {
   })
 }
 
-// Honeycrisp and Gala suit each other, and Snowdrift suits every crop. The rows are 3 apart, and
-// the trees in a row are 2 apart. `fields` has the rest of the orchard's JSON.
-fn with_hedgerows(fields: Str, map: Str, scene: fn()) {
-  varieties = [
-    variety_json("Honeycrisp", 14, 24, `["Gala", "Jonagold"]`),
-    variety_json("Gala", 13, 23, `["Honeycrisp", "Jonagold"]`),
-    variety_json("Jonagold", 14, 24, `[], "has_sterile_pollen": true`),
-    variety_json("Snowdrift", 16, 28, `["Honeycrisp", "Gala", "Jonagold"]`),
+// Honeycrisp and Gala suit each other, and Snowdrift suits every crop.
+fn hedgerows(max_distance: Distance, map: Str, prefer_own_row: Str = "true") -> OrchardFile {
+  varieties: List<Text> = [
+    variety_json("Honeycrisp", 14, 24, ["Gala", "Jonagold"]),
+    variety_json("Gala", 13, 23, ["Honeycrisp", "Jonagold"]),
+    variety_json("Jonagold", 14, 24, has_sterile_pollen: true),
+    variety_json("Snowdrift", 16, 28, ["Honeycrisp", "Gala", "Jonagold"]),
   ]
 
-  var source = `{"row_spacing": 3, "tree_spacing": 2, "min_shared_days": 3, ` + fields
-  source.add(`, "varieties": [` + varieties.join(", ") + `], "map": ` + map + "}")
-  scenarios.run(main, autostart: false, files: [("in", source[..])], scene)
+  OrchardFile { row_spacing: 3, tree_spacing: 2, max_distance, prefer_own_row, varieties, map }
 }
 
 test "with prefer_own_row, a donor along the row is named before a nearer one" with scenarios {
-  fields = `"max_distance": 10, "prefer_own_row": true`
-  with_hedgerows(fields, `["*S H H H H", "H H H H *S"]`, () => {
+  with_orchard(hedgerows(10, `["*S H H H H", "H H H H *S"]`), () => {
     report = """
       Donors
       Honeycrisp at row 1, spot 2: Snowdrift at row 1, spot 1 (2 away, 9 days of shared bloom)
@@ -594,8 +599,7 @@ test "with prefer_own_row, a donor along the row is named before a nearer one" w
 }
 
 test "with prefer_own_row false, the report is as it is without it" with scenarios {
-  fields = `"max_distance": 10, "prefer_own_row": false`
-  with_hedgerows(fields, `["*S H H H H", "H H H H *S"]`, () => {
+  with_orchard(hedgerows(10, `["*S H H H H", "H H H H *S"]`, prefer_own_row: "false"), () => {
     report = """
       Donors
       Honeycrisp at row 1, spot 2: Snowdrift at row 1, spot 1 (2 away, 9 days of shared bloom)
@@ -627,8 +631,7 @@ test "with prefer_own_row false, the report is as it is without it" with scenari
 }
 
 test "a row with no donor of its own is served from another, and is counted" with scenarios {
-  fields = `"max_distance": 8, "prefer_own_row": true`
-  with_hedgerows(fields, `["G . H . *S", "J J *G J J", "J J J J J"]`, () => {
+  with_orchard(hedgerows(8, `["G . H . *S", "J J *G J J", "J J J J J"]`), () => {
     report = """
       Donors
       Gala at row 1, spot 1: Honeycrisp at row 1, spot 3 (4 away, 10 days of shared bloom)
@@ -665,8 +668,7 @@ test "a row with no donor of its own is served from another, and is counted" wit
 }
 
 test "unserved trees aren't counted as having a donor in another row" with scenarios {
-  fields = `"max_distance": 4, "prefer_own_row": true`
-  with_hedgerows(fields, `["*S . . . .", "J . . J J"]`, () => {
+  with_orchard(hedgerows(4, `["*S . . . .", "J . . J J"]`), () => {
     report = """
       Donors
       Jonagold at row 2, spot 1: Snowdrift at row 1, spot 1 (3 away, 9 days of shared bloom)
@@ -696,8 +698,7 @@ test "unserved trees aren't counted as having a donor in another row" with scena
 }
 
 test "donors in another row are counted even if no tree is served" with scenarios {
-  fields = `"max_distance": 4, "prefer_own_row": true`
-  with_hedgerows(fields, `["J J"]`, () => {
+  with_orchard(hedgerows(4, `["J J"]`), () => {
     report = """
       Layout (* pollinizer, . unusable, ! unserved)
           1   2
@@ -723,9 +724,9 @@ test "donors in another row are counted even if no tree is served" with scenario
 }
 
 test "a plan names donors in their own row first, and saves the setting" with scenarios {
-  fields =
-    `"max_distance": 4, "prefer_own_row": true, "stock": [{"variety": "Snowdrift", "count": 3}]`
-  with_hedgerows(fields, `["H . . . .", "*G . . . .", "H H H H H", ". H . . ."]`, () => {
+  map = `["H . . . .", "*G . . . .", "H H H H H", ". H . . ."]`
+  orchard = OrchardFile { ..hedgerows(4, map), stock: `[{"variety": "Snowdrift", "count": 3}]` }
+  with_orchard(orchard, () => {
     report = """
       Donors
       Honeycrisp at row 1, spot 1: Gala at row 2, spot 1 (3 away, 10 days of shared bloom)
@@ -760,7 +761,7 @@ test "a plan names donors in their own row first, and saves the setting" with sc
 
       """
     expect run_command("plan in --out planned") == CommandResult { stdout: report }
-    saved = (read_file("planned") else panic("it was saved")).words().list().join("")
+    saved = read_planned()
     expect saved.contains(`"prefer_own_row":true,`)
     expect saved.contains(`"stock":[{"variety":"Snowdrift","count":2}],`)
     expect saved.contains(`"map":["H....","*G....","HH*SHH",".H..."]`)
@@ -773,8 +774,7 @@ test "a plan names donors in their own row first, and saves the setting" with sc
 }
 
 test "a prefer_own_row that isn't true or false is bad input" with scenarios {
-  fields = `"max_distance": 10, "prefer_own_row": "yes"`
-  with_hedgerows(fields, `["*S H H H H", "H H H H *S"]`, () => {
+  with_orchard(hedgerows(10, `["*S H H H H", "H H H H *S"]`, prefer_own_row: `"yes"`), () => {
     expect run_command("{each("check", "plan")} in") == CommandResult {
       exit_code: 2,
       stderr: "pollinizer: in: \"prefer_own_row\": must be true or false\n",
@@ -782,35 +782,33 @@ test "a prefer_own_row that isn't true or false is bad input" with scenarios {
   })
 }
 
-// Manchurian suits Gala, and Gala suits Jonagold.
-fn jonagolds_and_galas() -> List<Text> {
-  [
-    variety_json("Gala", 14, 24, `["Jonagold"]`),
-    variety_json("Jonagold", 14, 24, "[]"),
-    variety_json("Manchurian", 14, 24, `["Gala"]`),
+// Manchurian suits Gala, and Gala suits Jonagold. Of the next row, a tree reaches only the one
+// straight across.
+fn jonagolds_and_galas(map: Str, stock: Text? = none) -> OrchardFile {
+  varieties: List<Text> = [
+    variety_json("Gala", 14, 24, ["Jonagold"]),
+    variety_json("Jonagold", 14, 24),
+    variety_json("Manchurian", 14, 24, ["Gala"]),
   ]
+
+  OrchardFile { row_spacing: 5, tree_spacing: 2, max_distance: 5, varieties, stock, map }
 }
 
-// Each crop has a donor of its own.
-fn gravensteins_and_romes() -> List<Text> {
-  [
-    variety_json("Gravenstein", 14, 24, "[]"),
-    variety_json("Rome", 14, 24, "[]"),
-    variety_json("Snowdrift", 14, 24, `["Rome"]`),
-    variety_json("Manchurian", 14, 24, `["Gravenstein"]`),
+// Each crop has a donor of its own. A tree reaches two spots along its row, and no other row.
+fn gravensteins_and_romes(map: Str, stock: Text? = none) -> OrchardFile {
+  varieties: List<Text> = [
+    variety_json("Gravenstein", 14, 24),
+    variety_json("Rome", 14, 24),
+    variety_json("Snowdrift", 14, 24, ["Rome"]),
+    variety_json("Manchurian", 14, 24, ["Gravenstein"]),
   ]
-}
 
-// The rows are 5 apart. `fields` has the rest of the orchard's JSON.
-fn with_wide_alleys(varieties: [Text], fields: Str, map: Str, scene: fn()) {
-  var source = `{"row_spacing": 5, "min_shared_days": 3, ` + fields
-  source.add(`, "varieties": [` + varieties.join(", ") + `], "map": ` + map + "}")
-  scenarios.run(main, autostart: false, files: [("in", source[..])], scene)
+  OrchardFile { row_spacing: 5, tree_spacing: 1, max_distance: 2, varieties, stock, map }
 }
 
 test "served trees aren't taken out for want of a variety that's left out" with scenarios {
-  fields = `"tree_spacing": 2, "max_distance": 5, "stock": [{"variety": "Manchurian"}]`
-  with_wide_alleys(jonagolds_and_galas(), fields, `["J J J . J", "G G G . G", "J J J . J"]`, () => {
+  stock = `[{"variety": "Manchurian"}]`
+  with_orchard(jonagolds_and_galas(`["J J J . J", "G G G . G", "J J J . J"]`, stock), () => {
     report = """
       Donors
       Jonagold at row 1, spot 1: Gala at row 2, spot 1 (5 away, 11 days of shared bloom)
@@ -854,10 +852,9 @@ test "served trees aren't taken out for want of a variety that's left out" with 
 }
 
 test "nor are they when the count is just enough to take them out" with scenarios {
-  stock = `"stock": [{"variety": "Manchurian", "count": 10}]`
+  stock = `[{"variety": "Manchurian", "count": 10}]`
   map = `["J J J J J J J J J J", "G G G G G G G G G G", "J J J J J J J J J J"]`
-  fields = `"tree_spacing": 2, "max_distance": 5, ` + stock
-  with_wide_alleys(jonagolds_and_galas(), fields, map, () => {
+  with_orchard(jonagolds_and_galas(map, stock), () => {
     report = """
       Donors
       Jonagold at row 1, spot 1: Gala at row 2, spot 1 (5 away, 11 days of shared bloom)
@@ -919,9 +916,8 @@ test "nor are they when the count is just enough to take them out" with scenario
 }
 
 test "a tree whose donor has run out is reported, and not taken out" with scenarios {
-  stock = `"stock": [{"variety": "Snowdrift", "count": 1}, {"variety": "Manchurian"}]`
-  fields = `"tree_spacing": 1, "max_distance": 2, ` + stock
-  with_wide_alleys(gravensteins_and_romes(), fields, `["R G G G G G . . R . R . R"]`, () => {
+  stock = `[{"variety": "Snowdrift", "count": 1}, {"variety": "Manchurian"}]`
+  with_orchard(gravensteins_and_romes(`["R G G G G G . . R . R . R"]`, stock), () => {
     report = """
       Donors
       Gravenstein at row 1, spot 2: Manchurian at row 1, spot 4 (2 away, 11 days of shared bloom)
@@ -962,8 +958,7 @@ test "a tree whose donor has run out is reported, and not taken out" with scenar
 }
 
 test "a line break inside a row is bad input" with scenarios {
-  fields = `"tree_spacing": 1, "max_distance": 1`
-  with_wide_alleys(jonagolds_and_galas(), fields, `["G *M\nG ."]`, () => {
+  with_orchard(jonagolds_and_galas(`["G *M\nG ."]`), () => {
     expect run_command("{each("check", "plan")} in") == CommandResult {
       exit_code: 2,
       stderr: "pollinizer: in: row 1 has a line break between two of its spots\n",
@@ -972,18 +967,18 @@ test "a line break inside a row is bad input" with scenarios {
 }
 
 // Manchurian suits only Galaxy, which has this code. A tree reaches just the two beside it.
-fn with_galaxy(code: Str, map: Str, scene: fn()) {
-  varieties = [
-    variety_json("Gala", 14, 24, "[]"),
-    variety_json("Galaxy", 14, 24, "[]").replace(`"G"`, `"` + code + `"`),
-    variety_json("Manchurian", 14, 24, `["Galaxy"]`),
+fn galaxy_coded(code: Str, map: Str) -> OrchardFile {
+  varieties: List<Text> = [
+    variety_json("Gala", 14, 24),
+    variety_json("Galaxy", 14, 24, code: code),
+    variety_json("Manchurian", 14, 24, ["Galaxy"]),
   ]
 
-  with_wide_alleys(varieties, `"tree_spacing": 1, "max_distance": 1`, map, scene)
+  OrchardFile { row_spacing: 5, tree_spacing: 1, max_distance: 1, varieties, map }
 }
 
 test "a code that begins with ! is bad input" with scenarios {
-  with_galaxy("!G", `["G . !G *M"]`, () => {
+  with_orchard(galaxy_coded("!G", `["G . !G *M"]`), () => {
     expect run_command("{each("check", "plan")} in") == CommandResult {
       exit_code: 2,
       stderr: `pollinizer: in: "varieties[1].code": must be one word that doesn't begin with *, ! or a period`
@@ -993,7 +988,7 @@ test "a code that begins with ! is bad input" with scenarios {
 }
 
 test "a code may end with !, and a row may have tabs and end with a line break" with scenarios {
-  with_galaxy("G!", `["G\t. G! *M\r\n"]`, () => {
+  with_orchard(galaxy_coded("G!", `["G\t. G! *M\r\n"]`), () => {
     report = """
       Donors
       Galaxy at row 1, spot 3: Manchurian at row 1, spot 4 (1 away, 11 days of shared bloom)
@@ -1018,12 +1013,8 @@ test "a code may end with !, and a row may have tabs and end with a line break" 
   })
 }
 
-fn with_a_row_of_romes(map: Str, scene: fn()) {
-  with_wide_alleys(gravensteins_and_romes(), `"tree_spacing": 1, "max_distance": 2`, map, scene)
-}
-
 test "a plan that takes out a whole variety says so, and check doesn't" with scenarios {
-  with_a_row_of_romes(`["G G R G G G G R G G"]`, () => {
+  with_orchard(gravensteins_and_romes(`["G G R G G G G R G G"]`), () => {
     report = """
       Donors
       Gravenstein at row 1, spot 1: Manchurian at row 1, spot 3 (2 away, 11 days of shared bloom)
@@ -1063,7 +1054,7 @@ test "a plan that takes out a whole variety says so, and check doesn't" with sce
 }
 
 test "a pollinizer of that variety doesn't count as cropping" with scenarios {
-  with_a_row_of_romes(`["G G R G G . . . G . . . *R"]`, () => {
+  with_orchard(gravensteins_and_romes(`["G G R G G . . . G . . . *R"]`), () => {
     report = """
       Donors
       Gravenstein at row 1, spot 1: Manchurian at row 1, spot 3 (2 away, 11 days of shared bloom)
