@@ -1,7 +1,7 @@
 // These tests run the real main on a simulated machine. So do those in command/, which has a file
 // for each subject.
 import server/scenarios { CommandResult, read_file, run_command, start_command }
-import ./command/json_samples { OrchardFile, gala_row }
+import ./command/json_samples { OrchardFile, gala_row, snowdrift_for_galas }
 
 // Runs a test's commands on a machine whose file `in` has the orchard.
 pub fn with_orchard(orchard: OrchardFile, scene: fn()) {
@@ -48,13 +48,41 @@ test "check reads a file or standard input" with scenarios {
   })
 }
 
-test "check exits with 1 if a tree is unserved" with scenarios {
-  with_orchard(gala_row("*C G G"), () => {
-    result = run_command("check in")
-    expect result.exit_code == 1 and result.stderr == ""
-    expect result.stdout.contains(
-      "\nGala at row 1, spot 3: there is no Crab in reach, and Gala can't fertilize it.\n"
-    )
+test "plan takes an --effort, and serves a small block from its middle" with scenarios {
+  block = OrchardFile { ..snowdrift_for_galas(`["G G G", "G G G", "G G G"]`), max_distance: 5 }
+  with_orchard(block, () => {
+    report = """
+      Donors
+      Gala at row 1, spot 1: Snowdrift at row 2, spot 2 (5 away, 8 days of shared bloom)
+      Gala at row 1, spot 2: Snowdrift at row 2, spot 2 (4 away, 8 days of shared bloom)
+      Gala at row 1, spot 3: Snowdrift at row 2, spot 2 (5 away, 8 days of shared bloom)
+      Gala at row 2, spot 1: Snowdrift at row 2, spot 2 (3 away, 8 days of shared bloom)
+      Gala at row 2, spot 3: Snowdrift at row 2, spot 2 (3 away, 8 days of shared bloom)
+      Gala at row 3, spot 1: Snowdrift at row 2, spot 2 (5 away, 8 days of shared bloom)
+      Gala at row 3, spot 2: Snowdrift at row 2, spot 2 (4 away, 8 days of shared bloom)
+      Gala at row 3, spot 3: Snowdrift at row 2, spot 2 (5 away, 8 days of shared bloom)
+
+      Layout (* pollinizer, . unusable, ! unserved)
+          1   2   3
+      1   G   G   G
+      2   G  *S   G
+      3   G   G   G
+
+      Variety    Code  Cropping  Pollinizers
+      Gala       G            8            0
+      Snowdrift  S            0            1
+
+      Order
+      Snowdrift: 1 tree
+
+      Planting
+      Row 2, spot 2: Snowdrift in place of Gala
+
+      Pollinizers: 1 of 9 usable spots.
+      Every cropping tree has a donor.
+
+      """
+    expect run_command("plan in --effort 1000") == CommandResult { stdout: report }
   })
 }
 

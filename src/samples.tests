@@ -8,11 +8,15 @@ import ./varieties { Bloom, Code, Name, Variety }
 
 pub fn at(row: Size, column: Size) -> Position { Position { row, column } }
 
-pub fn april(first: Int, last: Int) -> Bloom {
+pub fn bloom(first: Str, last: Str) -> Bloom {
   Bloom {
-    first: time.Date.of(2027, 4, first) else panic("that's a date"),
-    last: time.Date.of(2027, 4, last) else panic("that's a date"),
+    first: time.Date.read(first) else panic("that's a date"),
+    last: time.Date.read(last) else panic("that's a date"),
   }
+}
+
+pub fn april(first: Int, last: Int) -> Bloom {
+  bloom("2027-04-{first.zero_pad(2)}", "2027-04-{last.zero_pad(2)}")
 }
 
 fn variety(name: Name, code: Code, bloom: Bloom, take fertilizes: List<Text>) -> Variety {

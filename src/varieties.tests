@@ -1,9 +1,4 @@
-fn bloom(first: Str, last: Str) -> Bloom {
-  Bloom {
-    first: time.Date.read(first) else panic("that's a date"),
-    last: time.Date.read(last) else panic("that's a date"),
-  }
-}
+import ./samples { bloom }
 
 fn gala() -> Variety {
   Variety { name: "Gala", code: "G", bloom: bloom("2027-04-10", "2027-04-20") }

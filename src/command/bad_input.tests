@@ -1,8 +1,10 @@
 // Files that the command refuses, and some near them that it accepts.
-import server/scenarios { CommandResult, run_command }
+import server/scenarios { CommandResult, run_command, write_file }
 import ../main { with_orchard }
+import ../samples { april }
 import ./json_samples {
-  OrchardFile, gala_row, hedgerows, jonagolds_and_galas, two_crabs, variety_json,
+  OrchardFile, gala_row, hedgerows, jonagolds_and_galas, snowdrift_for_galas, two_crabs,
+  variety_json,
 }
 
 test "bad input exits with 2, and prints no report" with scenarios {
@@ -15,6 +17,27 @@ test "bad input exits with 2, and prints no report" with scenarios {
     expect run_command("check x")
       == CommandResult { exit_code: 2, stderr: "pollinizer: \"x\": no such file or folder\n" }
     expect run_command("").exit_code == 2
+  })
+}
+
+test "rows of different lengths are bad input" with scenarios {
+  with_orchard(snowdrift_for_galas(`["G G G", "G G"]`), () => {
+    expect run_command("check in") == CommandResult {
+      exit_code: 2,
+      stderr: "pollinizer: in: row 2 has 2 spots, but row 1 has 3\n",
+    }
+  })
+}
+
+test "an unknown field in a variety is bad input" with scenarios {
+  orchard = snowdrift_for_galas(`["G *S G"]`)
+  with_orchard(orchard, () => {
+    write_file("in", orchard.json().replace(`"code": "G"`, `"code": "G", "sterile": true`))
+    expect run_command("check in") == CommandResult {
+      exit_code: 2,
+      stderr: `pollinizer: in: "varieties[0]": line 1: the name at column 124 isn't allowed here`
+        + "\n",
+    }
   })
 }
 
@@ -54,9 +77,9 @@ test "a line break inside a row is bad input" with scenarios {
 // Manchurian suits only Galaxy, which has this code. A tree reaches just the two beside it.
 fn galaxy_coded(code: Str, map: Str) -> OrchardFile {
   varieties: List<Text> = [
-    variety_json("Gala", 14, 24),
-    variety_json("Galaxy", 14, 24, code: code),
-    variety_json("Manchurian", 14, 24, ["Galaxy"]),
+    variety_json("Gala", april(14, 24)),
+    variety_json("Galaxy", april(14, 24), code: code),
+    variety_json("Manchurian", april(14, 24), ["Galaxy"]),
   ]
 
   OrchardFile { row_spacing: 5, tree_spacing: 1, max_distance: 1, varieties, map }

@@ -1,6 +1,8 @@
 // Orchards' files for the tests of the command. They aren't written by the program's own encoder,
 // so a test can also have one that's wrong.
 import ../grid { Distance }
+import ../samples { april }
+import ../varieties { Bloom }
 
 // Each Text holds JSON, and an optional one is left out if it's none. With the default lengths, a
 // tree reaches only the two beside it in its row.
@@ -28,19 +30,19 @@ pub fn OrchardFile.json(self) -> Text {
   object(fields + [field("varieties", array(@varieties)), field("map", @map)])
 }
 
-// It blooms on these days of April. Its code is its initial, unless one is given.
+// Its code is its initial, unless one is given.
 pub fn variety_json(
   name: Str,
-  first: Int,
-  last: Int,
+  bloom: Bloom,
   fertilizes: [Str] = [],
   has_sterile_pollen: Bool = false,
   code: Str? = none,
 ) -> Text {
+  dates = [field("first", quoted("{bloom.first}")), field("last", quoted("{bloom.last}"))]
   var fields: List<Text> = [
     field("name", quoted(name)),
     field("code", quoted(code else name[..1])),
-    field("bloom", object([field("first", april_date(first)), field("last", april_date(last))])),
+    field("bloom", object(dates)),
   ]
 
   if not fertilizes.is_empty() {
@@ -50,8 +52,6 @@ pub fn variety_json(
   if has_sterile_pollen { fields.push(field("has_sterile_pollen", "true")) }
   object(fields)
 }
-
-fn april_date(day: Int) -> Text { quoted("2027-04-{day.zero_pad(2)}") }
 
 fn quoted(text: Str) -> Text { "\"{text}\"" }
 
@@ -66,7 +66,7 @@ pub fn gala_row(row: Str) -> OrchardFile {
   OrchardFile {
     tree_spacing: 2.5,
     min_shared_days: 2,
-    varieties: [variety_json("Gala", 10, 20), variety_json("Crab", 18, 25, ["Gala"])],
+    varieties: [variety_json("Gala", april(10, 20)), variety_json("Crab", april(18, 25), ["Gala"])],
     map: "[\"{row}\"]",
   }
 }
@@ -74,20 +74,20 @@ pub fn gala_row(row: Str) -> OrchardFile {
 // Snowdrift suits both crops. Manchurian's bloom ends too early for Fuji.
 pub fn two_crabs() -> List<Text> {
   [
-    variety_json("Gala", 13, 23),
-    variety_json("Fuji", 16, 26),
-    variety_json("Manchurian", 8, 17, ["Gala", "Fuji"]),
-    variety_json("Snowdrift", 16, 28, ["Gala", "Fuji"]),
+    variety_json("Gala", april(13, 23)),
+    variety_json("Fuji", april(16, 26)),
+    variety_json("Manchurian", april(8, 17), ["Gala", "Fuji"]),
+    variety_json("Snowdrift", april(16, 28), ["Gala", "Fuji"]),
   ]
 }
 
 // Honeycrisp and Gala suit each other, and Snowdrift suits every crop.
 pub fn hedgerows(max_distance: Distance, map: Str, prefer_own_row: Str = "true") -> OrchardFile {
   varieties: List<Text> = [
-    variety_json("Honeycrisp", 14, 24, ["Gala", "Jonagold"]),
-    variety_json("Gala", 13, 23, ["Honeycrisp", "Jonagold"]),
-    variety_json("Jonagold", 14, 24, has_sterile_pollen: true),
-    variety_json("Snowdrift", 16, 28, ["Honeycrisp", "Gala", "Jonagold"]),
+    variety_json("Honeycrisp", april(14, 24), ["Gala", "Jonagold"]),
+    variety_json("Gala", april(13, 23), ["Honeycrisp", "Jonagold"]),
+    variety_json("Jonagold", april(14, 24), has_sterile_pollen: true),
+    variety_json("Snowdrift", april(16, 28), ["Honeycrisp", "Gala", "Jonagold"]),
   ]
 
   OrchardFile { row_spacing: 3, tree_spacing: 2, max_distance, prefer_own_row, varieties, map }
@@ -97,9 +97,9 @@ pub fn hedgerows(max_distance: Distance, map: Str, prefer_own_row: Str = "true")
 // straight across.
 pub fn jonagolds_and_galas(map: Str, stock: Text? = none) -> OrchardFile {
   varieties: List<Text> = [
-    variety_json("Gala", 14, 24, ["Jonagold"]),
-    variety_json("Jonagold", 14, 24),
-    variety_json("Manchurian", 14, 24, ["Gala"]),
+    variety_json("Gala", april(14, 24), ["Jonagold"]),
+    variety_json("Jonagold", april(14, 24)),
+    variety_json("Manchurian", april(14, 24), ["Gala"]),
   ]
 
   OrchardFile { row_spacing: 5, tree_spacing: 2, max_distance: 5, varieties, stock, map }
@@ -108,11 +108,21 @@ pub fn jonagolds_and_galas(map: Str, stock: Text? = none) -> OrchardFile {
 // Each crop has a donor of its own. A tree reaches two spots along its row, and no other row.
 pub fn gravensteins_and_romes(map: Str, stock: Text? = none) -> OrchardFile {
   varieties: List<Text> = [
-    variety_json("Gravenstein", 14, 24),
-    variety_json("Rome", 14, 24),
-    variety_json("Snowdrift", 14, 24, ["Rome"]),
-    variety_json("Manchurian", 14, 24, ["Gravenstein"]),
+    variety_json("Gravenstein", april(14, 24)),
+    variety_json("Rome", april(14, 24)),
+    variety_json("Snowdrift", april(14, 24), ["Rome"]),
+    variety_json("Manchurian", april(14, 24), ["Gravenstein"]),
   ]
 
   OrchardFile { row_spacing: 5, tree_spacing: 1, max_distance: 2, varieties, stock, map }
+}
+
+// Snowdrift suits Gala.
+pub fn snowdrift_for_galas(map: Str) -> OrchardFile {
+  varieties: List<Text> = [
+    variety_json("Gala", april(13, 23)),
+    variety_json("Snowdrift", april(16, 28), ["Gala"]),
+  ]
+
+  OrchardFile { varieties, map }
 }

@@ -1,7 +1,7 @@
 // What `plan --out` saves, and what it refuses to overwrite.
 import server/scenarios { CommandResult, check_all_or_nothing, read_file, run_command }
 import ../main { full_report, planned_report, with_orchard }
-import ./json_samples { gala_row }
+import ./json_samples { gala_row, snowdrift_for_galas }
 
 test "plan prints its layout, and check agrees with what it saved" with scenarios {
   with_orchard(gala_row("G G G"), () => {
@@ -25,10 +25,11 @@ test "plan exits with 1 if it finds no full layout, and still saves the best" wi
 }
 
 test "plan won't overwrite its input" with scenarios {
-  with_orchard(gala_row("G G G"), () => {
-    expect run_command("plan in -o ./in")
+  orchard = snowdrift_for_galas(`["G G G"]`)
+  with_orchard(orchard, () => {
+    expect run_command("plan in {each("-o", "--out")} ./in")
       == CommandResult { exit_code: 2, stderr: "pollinizer: --out would overwrite the input\n" }
-    expect read_file("in") == gala_row("G G G").json()
+    expect read_file("in") == orchard.json()
   })
 }
 

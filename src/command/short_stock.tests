@@ -1,6 +1,7 @@
 // What the command plans and prints when the stock is short.
 import server/scenarios { CommandResult, run_command }
 import ../main { read_planned, with_orchard }
+import ../samples { april }
 import ./json_samples {
   OrchardFile, gravensteins_and_romes, jonagolds_and_galas, two_crabs, variety_json,
 }
@@ -54,10 +55,10 @@ test "short stock serves the most trees, and planning again doesn't spend it twi
 // Manchurian suits Gravenstein, but only Snowdrift blooms late enough for Rome.
 fn late_romes() -> List<Text> {
   [
-    variety_json("Gravenstein", 5, 13, has_sterile_pollen: true),
-    variety_json("Rome", 20, 29, ["Gravenstein"]),
-    variety_json("Manchurian", 4, 14, ["Gravenstein", "Rome"]),
-    variety_json("Snowdrift", 18, 29, ["Gravenstein", "Rome"]),
+    variety_json("Gravenstein", april(5, 13), has_sterile_pollen: true),
+    variety_json("Rome", april(20, 29), ["Gravenstein"]),
+    variety_json("Manchurian", april(4, 14), ["Gravenstein", "Rome"]),
+    variety_json("Snowdrift", april(18, 29), ["Gravenstein", "Rome"]),
   ]
 }
 

@@ -1,6 +1,7 @@
 // What the command orders from the nursery's stock, and what it says and saves of the rest.
 import server/scenarios { CommandResult, read_file, run_command }
 import ../main { read_planned, with_orchard }
+import ../samples { april }
 import ./json_samples { OrchardFile, two_crabs, variety_json }
 
 test "the most wanted variety is ordered, and an old pollinizer takes no stock" with scenarios {
@@ -147,7 +148,7 @@ test "an empty stock plants nothing, and is saved empty" with scenarios {
 }
 
 test "check goes by the file's stock to say that no donor is left" with scenarios {
-  varieties = two_crabs() + [variety_json("Rome", 20, 30)]
+  varieties = two_crabs() + [variety_json("Rome", april(20, 30))]
   orchard = OrchardFile { varieties, stock: `[]`, map: `["G *S G G R . F"]` }
   with_orchard(orchard, () => {
     report = """
@@ -181,10 +182,10 @@ test "check goes by the file's stock to say that no donor is left" with scenario
 
 test "a plan says so if it had a donor in stock and no spot for it" with scenarios {
   varieties = [
-    variety_json("Rome", 18, 28, ["Gala"]),
-    variety_json("Gala", 13, 23, ["Jonagold"]),
-    variety_json("Jonagold", 14, 24, ["Rome", "Gala"], has_sterile_pollen: true),
-    variety_json("Snowdrift", 16, 28, ["Rome"]),
+    variety_json("Rome", april(18, 28), ["Gala"]),
+    variety_json("Gala", april(13, 23), ["Jonagold"]),
+    variety_json("Jonagold", april(14, 24), ["Rome", "Gala"], has_sterile_pollen: true),
+    variety_json("Snowdrift", april(16, 28), ["Rome"]),
   ]
 
   orchard = OrchardFile {
