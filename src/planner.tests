@@ -3,25 +3,26 @@ import ./grid { Distance, Length }
 import ./model { Model }
 import ./orchard { Description }
 import ./samples {
-  apple_orchard, at, orchard_of, preferring_own_row, random_description, random_mixed_description,
-  random_stocked_description, random_tight_description, with_stock,
+  apple_orchard, at, in_wide_rows, orchard_of, preferring_own_row, random_description,
+  random_mixed_description, random_stocked_description, random_tight_description, with_stock,
 }
 import ./survey { Unserved }
 
-fn planned_map(take map: List<Text>) -> List<Text> {
-  plan(apple_orchard(map)).layout.map().map(line => line.words().list().join(" "))
+// Returns the planned map's rows, with slashes between them.
+pub fn planned_map(orchard: Orchard) -> Text {
+  plan(orchard).layout.map().map(line => line.words().list().join(" ")).join(" / ")
 }
 
 test "each variety gets a pollinizer that suits it" {
-  expect planned_map(["G G G . F F F"]) == ["G *C G . F *R F"]
+  expect planned_map(apple_orchard(["G G G . F F F"])) == "G *C G . F *R F"
 }
 
 test "one pollinizer is shared by the varieties that it suits" {
-  expect planned_map([". G .", "J F G", ". . ."]) == [". G .", "J *C G", ". . ."]
+  expect planned_map(apple_orchard([". G .", "J F G", ". . ."])) == ". G . / J *C G / . . ."
 }
 
 test "an orchard that's already served is left alone" {
-  expect planned_map(["*C G J *C *R"]) == ["*C G J *C *R"]
+  expect planned_map(apple_orchard(["*C G J *C *R"])) == "*C G J *C *R"
 }
 
 test "trees that nothing can pollinate are reported, and not replaced" {
@@ -165,10 +166,7 @@ test "so does a mix that could be made full by taking out the crop whose donor f
 test "so does a row with any mix of trees that can and can't crop" {
   var row = ""
   for _ in 0..5 { row.add(each(" G", " R")) }
-  expect_best_layout(Description {
-    ..orchard_of("R>C C>G", [row]).describe(),
-    max_distance: Length(each(1..=3)),
-  })
+  expect_best_layout(orchard_of("R>C C>G", [row], Length(each(1..=3))).describe())
 }
 
 fn pollinizers_for_block(rows: Size, columns: Size, max_distance: Distance, effort: Effort) -> Int {
@@ -191,31 +189,22 @@ test "a large block gets close to the least number of pollinizers" {
   expect pollinizers_for_block(50, 50, 1, 2) <= 545
 }
 
-// Returns the planned map's rows, with slashes between them.
-fn planned_from(stock: Str, orchard: Orchard) -> Text {
-  plan(with_stock(orchard, stock)).layout
-    .map()
-    .map(line => line.words().list().join(" "))
-    .join(" / ")
-}
-
 test "a variety that's left out isn't planted, though its trees in the map are still donors" {
   orchard = orchard_of("M>G S>G", ["G *M G . G G G"])
-  expect planned_from(each("S", "M:0 S:1", "G S"), orchard) == "G *M G . G *S G"
-  expect planned_from(each("", "G", "S:0"), orchard) == "G *M G . G G G"
+  expect planned_map(with_stock(orchard, each("S", "M:0 S:1", "G S"))) == "G *M G . G *S G"
+  expect planned_map(with_stock(orchard, each("", "G", "S:0"))) == "G *M G . G G G"
 }
 
 // Nothing suits an R.
 test "a tree whose donors are out of stock is spared, if a tree that nothing suits can go instead" {
-  orchard =
-    Orchard.new(Description { ..orchard_of("R>X C>G Y>F", ["R F G"]).describe(), max_distance: 2 })
-  expect planned_from("C", orchard) == "*C F G"
+  orchard = orchard_of("R>X C>G Y>F", ["R F G"], 2)
+  expect planned_map(with_stock(orchard, "C")) == "*C F G"
 }
 
 test "the most wanted variety that will do is planted" {
   orchard = orchard_of("M>G S>G S>F", ["G F F", ". . .", "G G G"])
-  expect planned_from("M S", orchard) == "G *S F / . . . / G *M G"
-  expect planned_from("S M", orchard) == "G *S F / . . . / G *S G"
+  expect planned_map(with_stock(orchard, "M S")) == "G *S F / . . . / G *M G"
+  expect planned_map(with_stock(orchard, "S M")) == "G *S F / . . . / G *S G"
   expect plan(orchard).layout.map() == [" G *S  F", " .  .  .", " G *M  G"]
 }
 
@@ -230,18 +219,18 @@ test "one variety is ordered for a block where it alone would do" {
 // An S in place of the M would serve the F too, and the J would then have to be put back.
 test "a preference doesn't leave one more tree unserved" {
   orchard = orchard_of("S>G S>F M>G X>J F>K", [". G K .", "G G F J"])
-  expect planned_from("S M X", orchard) == ". G K . / G *M F *S"
+  expect planned_map(with_stock(orchard, "S M X")) == ". G K . / G *M F *S"
 }
 
 test "but with short stock, the more wanted variety is planted if that saves a tree" {
   orchard = orchard_of("S>G S>F M>G X>J", [". G . .", "G G F J"])
-  expect planned_from("S M", orchard) == ". G . . / G *S F J"
+  expect planned_map(with_stock(orchard, "S M")) == ". G . . / G *S F J"
 }
 
 // With an M among the Gs, the S would be left over, and would have to take a served R's spot.
 test "a preference doesn't free a scarce tree that would then add no crop" {
   row = "G G G . *S R R . *S R R"
-  expect planned_row("M S:1", row, 1) == "G *S G . *S R R . *S R R"
+  expect planned_map(mixed_row(row, 1, "M S:1")) == "G *S G . *S R R . *S R R"
 }
 
 test "no variety is planted where a more wanted one would do as well" (
@@ -260,15 +249,16 @@ test "no variety is planted where a more wanted one would do as well" (
 
 test "short stock goes where it serves the most trees" {
   orchard = orchard_of("S>G", ["G G . . G . G G G", ". . . G G G . . .", ". . . . G . . . ."])
-  expect planned_from("S:1", orchard)
+  expect planned_map(with_stock(orchard, "S:1"))
     == "G G . . G . G G G / . . . G *S G . . . / . . . . G . . . ."
-  expect planned_from("S:2", orchard)
+  expect planned_map(with_stock(orchard, "S:2"))
     == "G G . . G . G *S G / . . . G *S G . . . / . . . . G . . . ."
 }
 
 test "a scarce variety goes where no other will do" {
   orchard = orchard_of("S>G S>F M>G", ["G G G G G G . F F F"])
-  expect planned_from(each("S:1 M", "M S:1", "S:1 M:2"), orchard) == "G *M G G *M G . F *S F"
+  expect planned_map(with_stock(orchard, each("S:1 M", "M S:1", "S:1 M:2")))
+    == "G *M G G *M G . F *S F"
 }
 
 // Three blocks of 30 by 15, with tracks between them.
@@ -291,11 +281,7 @@ test "so it does in a large orchard, where that takes a chain of swaps" {
 // A is the only donor for H. It also saves spots among the Gs and Fs, which need a B and a C.
 test "a scarce variety serves the trees that have no other, before it saves spots" {
   rows: List<Text> = List.filled(8, "G F G F G F G F G F . . H H H . . H H H")
-  orchard = Orchard.new(Description {
-    ..orchard_of("A>G A>F A>H B>G C>F", rows).describe(),
-    max_distance: 2,
-  })
-
+  orchard = orchard_of("A>G A>F A>H B>G C>F", rows, 2)
   needed = plan(orchard, 0).plantings.count(planting => planting.at.column > 10)
   result = plan(with_stock(orchard, "A:{needed} B C"), 0)
   expect result.survey.unserved.all(entry => entry.tree.column < 10)
@@ -328,24 +314,24 @@ test "a spot goes back to its crop, if the pollinizers that took over its work a
 }
 
 // M suits only the Gs, and S suits both crops.
-fn planned_row(stock: Str, row: Str, max_distance: Distance) -> Text {
-  description = orchard_of("M>G S>G S>R", [row]).describe()
-  planned_from(stock, Orchard.new(Description { ..description, max_distance }))
+fn mixed_row(row: Str, max_distance: Distance, stock: Str) -> Orchard {
+  with_stock(orchard_of("M>G S>G S>R", [row], max_distance), stock)
 }
 
 test "short stock isn't spent on being rid of trees that it can't serve" {
-  expect planned_row("M", "R G R G R", 2) == "R G *M G R"
-  expect planned_row("M:10", "G G G G G R R", 2) == "G G *M G G R R"
-  expect planned_row("M", "*S R G R R", 1) == "*S R G *M R"
+  expect planned_map(mixed_row("R G R G R", 2, "M")) == "R G *M G R"
+  expect planned_map(mixed_row("G G G G G R R", 2, "M:10")) == "G G *M G G R R"
+  expect planned_map(mixed_row("*S R G R R", 1, "M")) == "*S R G *M R"
 }
 
 test "nor is it where that would leave none of them to report" {
-  expect planned_row("M", "R G G G G G", 2) == "R G G *M G G"
-  expect planned_row("S:1 M", "G R R R . R G", 1) == "G *S R R . *M G"
+  expect planned_map(mixed_row("R G G G G G", 2, "M")) == "R G G *M G G"
+  expect planned_map(mixed_row("G R R R . R G", 1, "S:1 M")) == "G *S R R . *M G"
 }
 
 test "nor is it when a count runs out part way" {
-  expect planned_row("S:1 M", "R G R G R . . R R R R R", 2) == "R G *M G R . . R R *S R R"
+  expect planned_map(mixed_row("R G R G R . . R R R R R", 2, "S:1 M"))
+    == "R G *M G R . . R R *S R R"
 }
 
 // Short stock would get one S, and leave the J unserved. Of the Rs, one is isolated, one has a
@@ -353,23 +339,23 @@ test "nor is it when a count runs out part way" {
 test "a stock isn't short for leaving out a variety that would be of no use" {
   map: List<Text> = [". G K . . R . *Y R", "G G F J . . . . .", ". . . . . R P Q ."]
   orchard = orchard_of("S>G S>F M>G X>J F>K Y>R R>P P>Q", map)
-  expect planned_from("S M X", orchard).contains("G *M F *S")
+  expect planned_map(with_stock(orchard, "S M X")).contains("G *M F *S")
 }
 
 // An A would serve all four trees from the middle spot.
 test "a stock is short if it has each tree's donors, but not the one that they could share" {
   map: List<Text> = [". G K . . . T .", "G G F J . U N U", ". . . . . . T ."]
   orchard = orchard_of("S>G S>F M>G X>J F>K A>T A>U B>T C>U Z>N", map)
-  expect planned_from("S M X B C Z", orchard).contains("G *S F J")
-  expect planned_from("S M X B C Z A", orchard).contains("G *M F *S")
+  expect planned_map(with_stock(orchard, "S M X B C Z")).contains("G *S F J")
+  expect planned_map(with_stock(orchard, "S M X B C Z A")).contains("G *M F *S")
 }
 
 test "short stock still takes another tree, if that serves one more" {
-  expect planned_row("M", "R G G G R . R R", 2) == "*M G G G *M . R R"
+  expect planned_map(mixed_row("R G G G R . R R", 2, "M")) == "*M G G G *M . R R"
 }
 
 test "a tree that the stock can serve is served, even if that adds no crop" {
-  expect planned_row("M:3", "G G R G . R R", 1) == "G *M *M G . R R"
+  expect planned_map(mixed_row("G G R G . R R", 1, "M:3")) == "G *M *M G . R R"
 }
 
 test "short stock leaves no tree unserved that it could serve" (seed: u32, effort: LowEffort) {
@@ -386,12 +372,7 @@ test "short stock leaves no tree unserved that it could serve" (seed: u32, effor
 
 // The crops take turns by row, or along each row.
 fn mixed_block(rows: [Text]) -> Orchard {
-  Orchard.new(Description {
-    ..orchard_of("M>G S>G S>R", List.filled_by(12, row => rows[row % rows.size])).describe(),
-    row_spacing: 5,
-    tree_spacing: 3,
-    max_distance: 15,
-  })
+  in_wide_rows(orchard_of("M>G S>G S>R", List.filled_by(12, row => rows[row % rows.size])), 3, 15)
 }
 
 test "a mixed block gets just the pollinizers that one of its crops needs" {
@@ -408,37 +389,32 @@ test "a block whose count runs out isn't filled up with the other variety" {
   expect result.plantings.size <= 20
 }
 
-// The rows are 5 apart. Returns how many trees are ordered, how many are served and how many
-// aren't.
-fn tally_rows(
-  orchard: Orchard,
-  tree_spacing: Distance,
-  max_distance: Distance,
-  stock: Str,
-) -> (Int, Int, Int) {
-  description = with_stock(orchard, stock).describe()
-  result =
-    plan(Orchard.new(Description { ..description, row_spacing: 5, tree_spacing, max_distance }), 10)
+// Returns how many trees a plan orders, how many it serves and how many it doesn't.
+pub fn tally(result: Plan) -> (Int, Int, Int) {
   (result.plantings.size, result.survey.served.size, result.survey.unserved.size)
 }
 
 // Each J's only donor is the G straight across the alley. An M on a J's spot serves one G.
 test "a block that's served across the alleys isn't cleared for want of its donor" {
-  orchard = orchard_of("M>G G>J", List.filled_by(12, row => ["J ", "G ", "J "][row % 3].repeat(30)))
-  expect tally_rows(orchard, 2, 5, each("M", "M:119", "M:120", "M G:0")) == (24, 288, 48)
+  map = List.filled_by(12, row => ["J ", "G ", "J "][row % 3].repeat(30))
+  orchard = in_wide_rows(orchard_of("M>G G>J", map), 2, 5)
+  expect tally(plan(with_stock(orchard, each("M", "M:119", "M:120", "M G:0")), 10)) == (24, 288, 48)
 }
 
 // Each R needs an S of its own, and one M is enough for a row's Gs.
+fn rows_of_one_rome() -> Orchard {
+  in_wide_rows(orchard_of("S>R M>G", List.filled(100, "R G G G G G")), 1, 2)
+}
+
 test "one more of a scarce variety adds just that tree to the order" {
-  orchard = orchard_of("S>R M>G", List.filled(100, "R G G G G G"))
   count = each(19, 20, 70, 99, 100)
-  expect tally_rows(orchard, 1, 2, "S:{count} M") == (100 + count, 400, 100 - count)
+  orchard = with_stock(rows_of_one_rome(), "S:{count} M")
+  expect tally(plan(orchard, 10)) == (100 + count, 400, 100 - count)
 }
 
 // On a very large orchard, most of the plan is the first layout that's found.
 test "even the first layout from short stock has no extra trees in those rows" {
-  rows = orchard_of("S>R M>G", List.filled(100, "R G G G G G")).describe()
-  orchard = Orchard.new(Description { ..rows, row_spacing: 5, max_distance: 2 })
+  orchard = rows_of_one_rome()
   count = each(0, 19, 20, 70)
   expect plan(with_stock(orchard, "S:{count} M"), 0).plantings.size == 100 + count
 }
@@ -446,24 +422,25 @@ test "even the first layout from short stock has no extra trees in those rows" {
 // Without a stock, the search may take out the lone R, and then it plants just one S.
 test "a count is short whichever way the row runs" {
   row = each("R G G G G G . . R R R", "R R R . . G G G G G R")
-  expect tally_rows(orchard_of("S>R M>G", [row]), 1, 2, "S:1 M") == (2, 6, 1)
+  orchard = in_wide_rows(orchard_of("S>R M>G", [row]), 1, 2)
+  expect tally(plan(with_stock(orchard, "S:1 M"), 10)) == (2, 6, 1)
 }
 
 // One S and three Ms also make a full layout, by taking out two Rs. Three trees would serve as
 // many.
 test "a stock isn't short if it can spare those trees at no cost" {
-  orchard = orchard_of("M>G S>G S>R", ["G G G G G G G", "R R R R R R R"])
-  expect tally_rows(orchard, 2, 5, "M S:2") == (4, 10, 0)
+  orchard = in_wide_rows(orchard_of("M>G S>G S>R", ["G G G G G G G", "R R R R R R R"]), 2, 5)
+  expect tally(plan(with_stock(orchard, "M S:2"), 10)) == (4, 10, 0)
 }
 
 // The G has no room for a donor unless an R beside it goes, whatever the stock.
 test "nor is it short for a served tree that more stock wouldn't spare" {
-  orchard = orchard_of("M>G G>R S>G S>R", ["R R R G R *S G"])
-  expect tally_rows(orchard, 1, 1, "S:1 M") == (2, 4, 0)
+  orchard = in_wide_rows(orchard_of("M>G G>R S>G S>R", ["R R R G R *S G"]), 1, 1)
+  expect tally(plan(with_stock(orchard, "S:1 M"), 10)) == (2, 4, 0)
 }
 
 // The one G in stock can go to the R in the corner, or to one whose G makes way for an M.
 test "but it is if that takes out fewer served trees, whichever tree then goes without" {
-  orchard = orchard_of("M>G G>R", ["R R . R", "R G G G", "R R R ."])
-  expect tally_rows(orchard, 2, 5, "M G:1") == (2, 7, 1)
+  orchard = in_wide_rows(orchard_of("M>G G>R", ["R R . R", "R G G G", "R R R ."]), 2, 5)
+  expect tally(plan(with_stock(orchard, "M G:1"), 10)) == (2, 7, 1)
 }

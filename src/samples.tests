@@ -54,8 +54,8 @@ pub fn apple_orchard(take map: List<Text>, max_distance: Distance = 1) -> Orchar
 }
 
 // Makes an orchard from pairings such as "A>B B>C", in which A fertilizes B. All of its varieties
-// bloom together, and each tree reaches only the four spots beside it.
-pub fn orchard_of(pairings: Str, take map: List<Text>) -> Orchard {
+// bloom together, and its spots are 1 apart both ways.
+pub fn orchard_of(pairings: Str, take map: List<Text>, max_distance: Distance = 1) -> Orchard {
   var receivers = Map<Text, List<Text>>()
   for pairing in pairings.words() {
     (donor, some(receiver)) = pairing.cut('>') else panic("a pairing has a >")
@@ -64,7 +64,7 @@ pub fn orchard_of(pairings: Str, take map: List<Text>) -> Orchard {
   }
 
   varieties = receivers.map((name, fertilizes) => variety(name, name, april(10, 20), fertilizes))
-  Orchard.new(Description { ..describe_apples(map), varieties })
+  Orchard.new(Description { ..describe_apples(map, max_distance), varieties })
 }
 
 // Gives the orchard a stock such as "Crab:2 Rome", in which Rome is unlimited.
@@ -79,6 +79,11 @@ pub fn with_stock(orchard: Orchard, entries: Str) -> Orchard {
   })
 
   Orchard.new(Description { ..orchard.describe(), stock })
+}
+
+// Moves the orchard's rows 5 apart.
+pub fn in_wide_rows(orchard: Orchard, tree_spacing: Distance, max_distance: Distance) -> Orchard {
+  Orchard.new(Description { ..orchard.describe(), row_spacing: 5, tree_spacing, max_distance })
 }
 
 pub fn preferring_own_row(orchard: Orchard) -> Orchard {

@@ -60,7 +60,7 @@ fn draw_description(edit rng: Rng) -> Description {
     for _ in 0..3 { line.add(" {names[rng.below(5)]}") }
   }
 
-  Description { ..orchard_of(pairings, map).describe(), max_distance: 2 }
+  orchard_of(pairings, map, 2).describe()
 }
 
 test "after crops trade places, no needless group is left and no tree loses its last donor" {
