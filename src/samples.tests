@@ -81,6 +81,11 @@ pub fn with_stock(orchard: Orchard, entries: Str) -> Orchard {
   Orchard.new(Description { ..orchard.describe(), stock })
 }
 
+// M suits only the Gs, and S suits both crops.
+pub fn mixed_row(row: Str, max_distance: Distance, stock: Str) -> Orchard {
+  with_stock(orchard_of("M>G S>G S>R", [row], max_distance), stock)
+}
+
 // Moves the orchard's rows 5 apart.
 pub fn in_wide_rows(orchard: Orchard, tree_spacing: Distance, max_distance: Distance) -> Orchard {
   Orchard.new(Description { ..orchard.describe(), row_spacing: 5, tree_spacing, max_distance })
