@@ -1,8 +1,8 @@
+import ./samples { at }
+
 fn grid(row_spacing: Distance, tree_spacing: Distance, max_distance: Distance) -> Grid {
   Grid { row_count: 10, column_count: 20, row_spacing, tree_spacing, max_distance }
 }
-
-fn at(row: Size, column: Size) -> Position { Position { row, column } }
 
 test "distance is a straight line, and the limit itself is in reach" {
   expect grid(4, 3, 5).distance(at(0, 0), at(1, 1)) == Length(5)

@@ -74,7 +74,7 @@ test "prefer_own_row is off unless it's true, and is saved only then" {
   expect hedgerows.prefer_own_row and encode(hedgerows).contains(`"prefer_own_row": true,`)
 }
 
-test "any other value for prefer_own_row is refused" {
+test "a prefer_own_row that isn't true or false is refused" {
   expect refusal(`"map"`, own_row_setting("null")) == `"prefer_own_row": is null`
   expect refusal(`"map"`, own_row_setting(each(`"yes"`, `"true"`, "0", "1", "[]", `{}`)))
     == `"prefer_own_row": must be true or false`

@@ -1,10 +1,4 @@
-import ./samples { apple_orchard, at, with_stock }
-
-const gala = 0
-const jonagold = 1
-const crab = 2
-const rome = 3
-const fuji = 4
+import ./samples { apple_orchard, at, crab, fuji, gala, jonagold, rome, with_stock }
 
 fn before() -> Orchard { apple_orchard(["*C G F", "G . J"]) }
 

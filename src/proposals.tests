@@ -1,6 +1,4 @@
-import ./samples { apple_orchard, orchard_of, with_stock }
-
-const crab = 2
+import ./samples { apple_orchard, crab, orchard_of, with_stock }
 
 test "only a cropping spot takes the pollinizer that's proposed for it" {
   layout = adopt(apple_orchard(["G G . *R"]), at => if at.column > 0 { crab } else { none })

@@ -1,10 +1,4 @@
-import ./samples { apple_orchard, at }
-
-const gala = 0
-const jonagold = 1
-const crab = 2
-const rome = 3
-const fuji = 4
+import ./samples { apple_orchard, at, crab, fuji, gala, jonagold, rome }
 
 test "a variety that nothing can pollinate is told what's wrong with each pairing" {
   expect explain(apple_orchard(["R J"]), at(0, 0), rome)
@@ -16,7 +10,7 @@ test "a tree with no usable spot in reach is isolated" {
   expect explain(apple_orchard(["G . *C", ". *C ."]), at(0, 0), gala) == :isolated
 }
 
-test "otherwise it's told what's wrong with each neighbor" {
+test "a tree with no donor in reach is told what's wrong with each neighbor" {
   expect explain(apple_orchard(["*C F *C", "R G J"]), at(1, 1), gala) == :no_donor_in_reach([
     Rejection { variety: jonagold, mismatch: :sterile_pollen },
     Rejection { variety: rome, mismatch: :short_bloom(2) },

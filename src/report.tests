@@ -80,14 +80,14 @@ test "with prefer_own_row, the donors in another row are counted after the polli
     """)
 }
 
-test "that line's numbers and plural are written like those of the pollinizers" {
+test "the line on donors in another row has its numbers and plural as the pollinizers' has" {
   expect hedgerow_report(apple_orchard(["G"])).contains("row: 0 of 0 served trees.\n")
   expect hedgerow_report(apple_orchard(["G *C"])).contains("row: 0 of 1 served tree.\n")
   expect hedgerow_report(apple_orchard(["G ".repeat(1200), "*C ".repeat(1200)]))
     .contains("1200 of 2,400 usable spots.\nDonor in another row: 1200 of 1,200 served trees.\n")
 }
 
-test "that line agrees with the printed list of donors" (seed: u32) {
+test "the line on donors in another row agrees with the printed list of donors" (seed: u32) {
   lines = hedgerow_report(Orchard.new(random_description(seed, 6, 7))).lines()
   donors = lines.filter(line => line.ends_with("of shared bloom)"))
   crossings = donors.count(line => {
@@ -166,7 +166,7 @@ test "the varieties that are taken out come last, in the order that they're list
   )
 }
 
-test "their number is written as in an order, and a new pollinizer isn't a crop" {
+test "a lost crop's number is written as in an order, and a new pollinizer isn't a crop" {
   orchard = orchard_of("R>K C>G K>R", ["G R G . ".repeat(1200) + "K K K"])
   report = describe_plan(plan(orchard, 0))
   expect report.contains("R: 1 tree\n")

@@ -23,6 +23,13 @@ fn variety(name: Name, code: Code, bloom: Bloom, take fertilizes: List<Text>) ->
   Variety { name, code, bloom, fertilizes }
 }
 
+// The ids of the varieties in `apples`.
+pub const gala = 0
+pub const jonagold = 1
+pub const crab = 2
+pub const rome = 3
+pub const fuji = 4
+
 // Crab serves Gala, Gala serves Jonagold, and Rome serves Fuji. Nothing serves Crab or Rome.
 pub fn apples() -> List<Variety> {
   [

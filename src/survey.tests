@@ -50,12 +50,12 @@ test "with prefer_own_row, a donor in the row is named before a nearer one in an
   expect hedgerow_donor(["*C . . .", row, "*C . . ."], 3) == at(1, 3)
 }
 
-test "within the row, it's the nearest, and the lower spot of two that tie" {
+test "with prefer_own_row, the nearest in the row is named, and the lower spot of two that tie" {
   expect hedgerow_donor([". . . *C . .", "*C . . G . *C"], 3) == at(1, 5)
   expect hedgerow_donor([". . *C . .", "*C . G . *C"], 3) == at(1, 0)
 }
 
-test "if nothing in the row suits the tree, it's the nearest, however many rows away" {
+test "with prefer_own_row and no donor in the row, the nearest is named, however many rows away" {
   expect hedgerow_donor(["G *J *R", ". . *C", "*C . ."], 3) == at(2, 0)
   expect hedgerow_donor(["*C", "G", "*C"], 3) == at(0, 0)
 }

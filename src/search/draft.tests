@@ -1,9 +1,7 @@
 import random
 import ../model { Model }
 import ../orchard { Orchard }
-import ../samples { apple_orchard, at, random_description, random_tight_description }
-
-const crab = 2
+import ../samples { apple_orchard, at, crab, gala, random_description, random_tight_description }
 
 test "a pollinizer that no tree depends on is dropped" {
   site = Site.new(apple_orchard(["G G G"]))
@@ -27,7 +25,7 @@ test "undoing goes back to the mark" {
   marked = copy draft
 
   draft.plant(site.spot_at(at(0, 2)), crab)
-  draft.plant(site.spot_at(at(0, 1)), 0)
+  draft.plant(site.spot_at(at(0, 1)), gala)
   draft.plant(site.spot_at(at(0, 1)), none)
   draft.undo_to_mark()
   expect draft.pollinizer == marked.pollinizer and draft.cost == marked.cost
