@@ -102,29 +102,29 @@ pub fn Model.count_unserved_with_hope(self) -> Int {
 }
 
 // Returns the indexes of the trees that differ from those in the grower's map.
-pub fn Model.changes_from(self, map: Model) -> List<Size> {
-  List.filled_by(@trees.size, index => Size(index)).filter(i => @trees[i] != map.trees[i])
+pub fn Model.changes_from(self, original: Model) -> List<Size> {
+  List.filled_by(@trees.size, index => Size(index)).filter(i => @trees[i] != original.trees[i])
 }
 
 // Counts the cropping trees that would lose their last donor, if the trees at `indexes` were put
 // back as the grower's map has them. Those trees themselves aren't counted.
-pub fn Model.count_dependents(self, map: Model, indexes: [Size]) -> Int {
+pub fn Model.count_dependents(self, original: Model, indexes: [Size]) -> Int {
   var restored = copy self
-  for index in indexes { restored.trees[index] = map.trees[index] }
+  for index in indexes { restored.trees[index] = original.trees[index] }
   @trees.count(tree => {
     tree.is_cropping and not @donors(tree).is_empty() and restored.donors(tree).is_empty()
   })
 }
 
 // Whether some of the new pollinizers could be given back together, at no cost to any other tree.
-pub fn Model.has_needless_group(self, map: Model) -> Bool {
+pub fn Model.has_needless_group(self, original: Model) -> Bool {
   var groups: List<List<Size>> = [[]]
-  for index in @changes_from(map) {
+  for index in @changes_from(original) {
     larger = groups.map(group => group + [index])
     groups.append(larger)
   }
 
-  groups[1..].any(group => @count_dependents(map, group) == 0)
+  groups[1..].any(group => @count_dependents(original, group) == 0)
 }
 
 // Returns the varieties that may be planted, with the most wanted first.
@@ -134,24 +134,24 @@ fn Model.wanted(self) -> List<Size> {
   stock.map(supply => Size(names.find(supply.variety) else panic("that's a variety")))
 }
 
-fn Model.count_planted(self, map: Model, variety: Size) -> Int {
-  @changes_from(map).count(index => @trees[index].variety == variety)
+fn Model.count_planted(self, original: Model, variety: Size) -> Int {
+  @changes_from(original).count(index => @trees[index].variety == variety)
 }
 
 // Whether the grower's stock has another tree of the variety, after those that are planted here.
-fn Model.has_left(self, map: Model, variety: Size) -> Bool {
-  stock = map.description.stock else return true
-  name = map.description.varieties[variety].name
+fn Model.has_left(self, original: Model, variety: Size) -> Bool {
+  stock = original.description.stock else return true
+  name = original.description.varieties[variety].name
   supply = stock.first_where(each => each.variety == name) else return false
   count = supply.count else return true
-  @count_planted(map, variety) < count
+  @count_planted(original, variety) < count
 }
 
-pub fn Model.plantings(self, map: Model) -> List<Planting> {
-  @changes_from(map).map(index => Planting {
+pub fn Model.plantings(self, original: Model) -> List<Planting> {
+  @changes_from(original).map(index => Planting {
     at: @trees[index].at,
     variety: @trees[index].variety,
-    replaces: map.trees[index].variety,
+    replaces: original.trees[index].variety,
   })
 }
 
@@ -159,30 +159,30 @@ fn Model.count_cropping(self, variety: Size) -> Int {
   @trees.count(tree => tree.is_cropping and tree.variety == variety)
 }
 
-pub fn Model.lost_crops(self, map: Model) -> List<LostCrop> {
+pub fn Model.lost_crops(self, original: Model) -> List<LostCrop> {
   List
     .filled_by(@description.varieties.size, id => LostCrop {
       variety: id,
-      count: map.count_cropping(id),
+      count: original.count_cropping(id),
     })
     .filter(lost => lost.count > 0 and @count_cropping(lost.variety) == 0)
 }
 
 // Returns the grower's stock, less what's planted here. It panics if that's more than there was.
-pub fn Model.stock_left(self, map: Model) -> Stock {
-  stock = try map.description.stock
-  wanted = map.wanted()
+pub fn Model.stock_left(self, original: Model) -> Stock {
+  stock = try original.description.stock
+  wanted = original.wanted()
   List.filled_by(stock.size, index => {
     count = stock[index].count else return stock[index]
-    Supply { ..stock[index], count: count - @count_planted(map, wanted[index]) }
+    Supply { ..stock[index], count: count - @count_planted(original, wanted[index]) }
   })
 }
 
-pub fn Model.order(self, map: Model) -> List<OrderLine> {
+pub fn Model.order(self, original: Model) -> List<OrderLine> {
   var order = List<OrderLine>()
-  for index, variety in map.wanted() {
-    left = if @stock_left(map) is some(stock) { stock[index].count } else { none }
-    order.push(OrderLine { variety, count: @count_planted(map, variety), left })
+  for index, variety in original.wanted() {
+    left = if @stock_left(original) is some(stock) { stock[index].count } else { none }
+    order.push(OrderLine { variety, count: @count_planted(original, variety), left })
   }
 
   order.filter(line => line.count > 0)
@@ -191,16 +191,19 @@ pub fn Model.order(self, map: Model) -> List<OrderLine> {
 // Whether a more wanted variety, with trees left, could take a new pollinizer's spot, and leave no
 // more trees unserved and no pollinizers needless. It can't if it would put the last tree of a
 // variety back in stock, and that would then have to be planted for no more crop.
-pub fn Model.overlooks_preference(self, map: Model) -> Bool {
-  for index in @changes_from(map) {
-    for variety in map.wanted() {
+pub fn Model.overlooks_preference(self, original: Model) -> Bool {
+  for index in @changes_from(original) {
+    for variety in original.wanted() {
       if variety == @trees[index].variety { break }
-      if not @has_left(map, variety) { continue }
+      if not @has_left(original, variety) { continue }
       var changed = copy self
       changed.trees[index].variety = variety
-      if not @has_left(map, @trees[index].variety) and changed.needs_idle_planting(map) { continue }
-      if changed.rank(map, :enough_stock) <= @rank(map, :enough_stock)
-          and not changed.has_needless_group(map) {
+      if not @has_left(original, @trees[index].variety) and changed.needs_idle_planting(original) {
+        continue
+      }
+
+      if changed.rank(original, :enough_stock) <= @rank(original, :enough_stock)
+          and not changed.has_needless_group(original) {
         return true
       }
     }
@@ -211,11 +214,11 @@ pub fn Model.overlooks_preference(self, map: Model) -> Bool {
 
 // Returns each layout that one more tree from stock would make, on a spot that the grower had a
 // crop on. Each comes with that spot's index.
-fn Model.next_plantings(self, map: Model) -> List<(Size, Model)> {
+fn Model.next_plantings(self, original: Model) -> List<(Size, Model)> {
   var layouts = List<(Size, Model)>()
-  for index, tree in map.trees {
-    for variety in map.wanted() {
-      if tree.is_cropping and @has_left(map, variety) {
+  for index, tree in original.trees {
+    for variety in original.wanted() {
+      if tree.is_cropping and @has_left(original, variety) {
         layouts.push((index, @with_pollinizer(index, variety)))
       }
     }
@@ -236,19 +239,19 @@ fn Model.count_served(self) -> Int {
 
 // Whether a tree that's left in stock could be planted, with no needless pollinizers, so that more
 // of the trees on other spots are served.
-pub fn Model.could_serve_more(self, map: Model) -> Bool {
+pub fn Model.could_serve_more(self, original: Model) -> Bool {
   served = @count_served()
-  @next_plantings(map).any(((index, changed)) => {
+  @next_plantings(original).any(((index, changed)) => {
     was_served = @trees[index].is_cropping and not @donors(@trees[index]).is_empty()
-    changed.count_served() > served - Int(was_served) and not changed.has_needless_group(map)
+    changed.count_served() > served - Int(was_served) and not changed.has_needless_group(original)
   })
 }
 
 // Whether more trees could be served, but only by a planting that adds no crop.
-fn Model.needs_idle_planting(self, map: Model) -> Bool {
+fn Model.needs_idle_planting(self, original: Model) -> Bool {
   served = @count_served()
-  @could_serve_more(map)
-    and @next_plantings(map).all(((_, changed)) => changed.count_served() <= served)
+  @could_serve_more(original)
+    and @next_plantings(original).all(((_, changed)) => changed.count_served() <= served)
 }
 
 // Whether the stock has no donor at all for some tree in the grower's map that's unserved, and
@@ -297,8 +300,8 @@ fn Model.hides_a_shortage(self) -> Bool {
   leanest < (0, fullest.1, fullest.2)
 }
 
-fn Model.count_served_taken_out(self, map: Model) -> Int {
-  @changes_from(map).count(index => not map.donors(map.trees[index]).is_empty())
+fn Model.count_served_taken_out(self, original: Model) -> Int {
+  @changes_from(original).count(index => not original.donors(original.trees[index]).is_empty())
 }
 
 fn Model.suitable_varieties(self, tree: Tree) -> List<Size> {
@@ -313,27 +316,30 @@ fn Model.is_unlimited(self, variety: Size) -> Bool {
 }
 
 // Whether the tree was served in the grower's map, or had room for a donor and has none here.
-fn Model.could_be_served(self, map: Model, tree: Tree) -> Bool {
-  not map.donors(tree).is_empty() or (@donors(tree).is_empty() and map.has_room_for(tree))
+fn Model.could_be_served(self, original: Model, tree: Tree) -> Bool {
+  not original.donors(tree).is_empty() or (@donors(tree).is_empty() and original.has_room_for(tree))
 }
 
 // Returns such trees that are unserved, and whose donors are all gone from stock.
-fn Model.waiting_for_stock(self, map: Model) -> List<Tree> {
+fn Model.waiting_for_stock(self, original: Model) -> List<Tree> {
   @trees.filter(tree => {
     tree.is_cropping
       and @donors(tree).is_empty()
-      and not @suitable_varieties(tree).any(id => @has_left(map, id))
-      and @could_be_served(map, tree)
+      and not @suitable_varieties(tree).any(id => @has_left(original, id))
+      and @could_be_served(original, tree)
   })
 }
 
 // Returns those, and such trees with no unlimited donor whose spots went to another's donor.
-fn Model.wanting(self, map: Model) -> List<Tree> {
-  var trees = @waiting_for_stock(map)
-  for index in @changes_from(map) {
-    suitable = @suitable_varieties(map.trees[index])
-    if suitable.has(@trees[index].variety) or suitable.any(id => map.is_unlimited(id)) { continue }
-    if @could_be_served(map, map.trees[index]) { trees.push(map.trees[index]) }
+fn Model.wanting(self, original: Model) -> List<Tree> {
+  var trees = @waiting_for_stock(original)
+  for index in @changes_from(original) {
+    suitable = @suitable_varieties(original.trees[index])
+    if suitable.has(@trees[index].variety) or suitable.any(id => original.is_unlimited(id)) {
+      continue
+    }
+
+    if @could_be_served(original, original.trees[index]) { trees.push(original.trees[index]) }
   }
 
   trees
@@ -351,9 +357,9 @@ fn Model.has_room_for(self, tree: Tree) -> Bool {
 // Lower is better. With enough stock, that's the fewest unserved trees that some variety suits,
 // then the most served trees, and then the fewest new pollinizers. With short stock, it's only the
 // last two.
-pub fn Model.rank(self, map: Model, aims: Aims) -> (Int, Int, Int) {
+pub fn Model.rank(self, original: Model, aims: Aims) -> (Int, Int, Int) {
   unserved = if aims == :enough_stock { @count_unserved_with_hope() } else { 0 }
-  (unserved, -@count_served(), @changes_from(map).size)
+  (unserved, -@count_served(), @changes_from(original).size)
 }
 
 // Tries every layout that the stock allows and that has no needless pollinizers, and returns the
@@ -366,25 +372,26 @@ fn Model.best_where(self, aims: Aims, allows: fn(Model) -> Bool) -> (Int, Int, I
 
 fn Model.best_from(
   self,
-  map: Model,
+  original: Model,
   aims: Aims,
   from: Size,
   so_far: (Int, Int, Int),
   allows: fn(Model) -> Bool,
 ) -> (Int, Int, Int) {
   if from == @trees.size {
-    rank = @rank(map, aims)
-    if rank >= so_far or @has_needless_group(map) or not allows(self) { return so_far }
-    return if aims == :short_stock and @could_serve_more(map) { so_far } else { rank }
+    rank = @rank(original, aims)
+    if rank >= so_far or @has_needless_group(original) or not allows(self) { return so_far }
+    return if aims == :short_stock and @could_serve_more(original) { so_far } else { rank }
   }
 
-  var best = @best_from(map, aims, from + 1, so_far, allows)
+  var best = @best_from(original, aims, from + 1, so_far, allows)
   if not @trees[from].is_cropping { return best }
   for variety in 0..@description.varieties.size {
     // One that suits nothing in its reach would be needless.
-    suits_any = map.neighbors(@trees[from]).any(tree => @mismatch(variety, tree.variety) is none)
-    if not suits_any or not @has_left(map, variety) { continue }
-    best = @with_pollinizer(from, variety).best_from(map, aims, from + 1, best, allows)
+    suits_any =
+      original.neighbors(@trees[from]).any(tree => @mismatch(variety, tree.variety) is none)
+    if not suits_any or not @has_left(original, variety) { continue }
+    best = @with_pollinizer(from, variety).best_from(original, aims, from + 1, best, allows)
   }
 
   best

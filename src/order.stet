@@ -12,31 +12,31 @@ pub data OrderLine { variety: VarietyId, count: Int, left: Count? }
 // A variety that's left with no cropping tree, and how many of them are taken out.
 pub data LostCrop { variety: VarietyId, count: Int }
 
-spec fn Planting.is_true_of(self, layout: Orchard, map: Orchard) -> Bool {
+spec fn Planting.is_true_of(self, layout: Orchard, original: Orchard) -> Bool {
   layout.grid.has(@at)
-    and map.grid.has(@at)
-    and map.rows[@at.row][@at.column] == :crop(@replaces)
+    and original.grid.has(@at)
+    and original.rows[@at.row][@at.column] == :crop(@replaces)
     and layout.rows[@at.row][@at.column] == :pollinizer(@variety)
 }
 
-spec fn is_changed(layout: Orchard, map: Orchard, at: Position) -> Bool {
+spec fn is_changed(layout: Orchard, original: Orchard, at: Position) -> Bool {
   layout.grid.has(at)
-    and map.grid.has(at)
-    and layout.rows[at.row][at.column] != map.rows[at.row][at.column]
+    and original.grid.has(at)
+    and layout.rows[at.row][at.column] != original.rows[at.row][at.column]
 }
 
 // The plantings are the changes before this spot, once each and in the map's order.
 spec fn lists_changes_up_to(
   plantings: [Planting],
   layout: Orchard,
-  map: Orchard,
+  original: Orchard,
   row: Int,
   column: Int,
 ) -> Bool {
-  (every planting in plantings { planting.is_true_of(layout, map) })
+  (every planting in plantings { planting.is_true_of(layout, original) })
     and is_in_order(plantings.map(planting => planting.at), row, column)
     and every at: Position {
-      if is_changed(layout, map, at) and is_before(at, row, column) {
+      if is_changed(layout, original, at) and is_before(at, row, column) {
         plantings.any(planting => planting.at == at)
       }
     }
@@ -46,9 +46,11 @@ spec fn count_of(plantings: [Planting], variety: Int) -> Int {
   plantings.count(planting => planting.variety == variety)
 }
 
-pub spec fn lists_every_change(plantings: [Planting], layout: Orchard, map: Orchard) -> Bool {
-  lists_changes_up_to(plantings, layout, map, map.grid.row_count, 0)
-    and every id in 0..map.varieties.size { count_of(plantings, id) == layout.count_new(map, id) }
+pub spec fn lists_every_change(plantings: [Planting], layout: Orchard, original: Orchard) -> Bool {
+  lists_changes_up_to(plantings, layout, original, original.grid.row_count, 0)
+    and every id in 0..original.varieties.size {
+      count_of(plantings, id) == layout.count_new(original, id)
+    }
 }
 
 spec fn is_more_wanted(orchard: Orchard, first: Int, second: Int) -> Bool {
@@ -96,16 +98,16 @@ spec fn has_crop(orchard: Orchard, variety: Int) -> Bool {
   }
 }
 
-// There's one entry for each variety that crops in the grower's map and not in the layout, in the
+// There's one entry for each variety that crops in `original` and not in `layout`, in the
 // order that they're listed, with how many of the plantings take its spots.
 pub spec fn lists_every_lost_crop(
   lost: [LostCrop],
   plantings: [Planting],
   layout: Orchard,
-  map: Orchard,
+  original: Orchard,
 ) -> Bool {
   (every id: Int {
-    lost.any(entry => entry.variety == id) == (has_crop(map, id) and not has_crop(layout, id))
+    lost.any(entry => entry.variety == id) == (has_crop(original, id) and not has_crop(layout, id))
   })
     and (every entry in lost {
       entry.count == plantings.count(planting => planting.replaces == entry.variety)
@@ -115,29 +117,29 @@ pub spec fn lists_every_lost_crop(
     }
 }
 
-// Returns the pollinizers that `layout` has and the grower's map hasn't, in the map's order.
-pub fn list_plantings(layout: Orchard, map: Orchard) -> List<Planting> {
-  proved require layout.only_gives_up_crops_of(map)
-  claim lists_every_change(result, layout, map)
+// Returns the pollinizers that `layout` has and `original` hasn't, in the map's order.
+pub fn list_plantings(layout: Orchard, original: Orchard) -> List<Planting> {
+  proved require layout.only_gives_up_crops_of(original)
+  claim lists_every_change(result, layout, original)
 
   var plantings = List<Planting>()
-  for row in 0..map.grid.row_count {
+  for row in 0..original.grid.row_count {
     invariant every id: Int {
       count_of(plantings, id)
-        == count_pollinizers(layout.rows[..row], id) - count_pollinizers(map.rows[..row], id)
+        == count_pollinizers(layout.rows[..row], id) - count_pollinizers(original.rows[..row], id)
     }
 
-    spec earlier = plantings
-    for column in 0..map.grid.column_count {
-      invariant lists_changes_up_to(plantings, layout, map, row, column)
+    spec in_earlier_rows = plantings
+    for column in 0..original.grid.column_count {
+      invariant lists_changes_up_to(plantings, layout, original, row, column)
       invariant every id: Int {
-        count_of(plantings, id) - count_of(earlier, id)
+        count_of(plantings, id) - count_of(in_earlier_rows, id)
           == count_in_row(layout.rows[row][..column], id)
-            - count_in_row(map.rows[row][..column], id)
+            - count_in_row(original.rows[row][..column], id)
       }
 
       at = Position { row, column }
-      if map.spot(at) is :crop(replaces) and layout.spot(at) is :pollinizer(variety) {
+      if original.spot(at) is :crop(replaces) and layout.spot(at) is :pollinizer(variety) {
         plantings.push(Planting { at, variety, replaces })
       }
     }
@@ -174,26 +176,31 @@ pub fn list_order(layout: Orchard, plantings: [Planting]) -> List<OrderLine> {
 }
 
 // Returns the varieties whose cropping trees are all taken out, in the order that they're listed.
-pub fn list_lost_crops(layout: Orchard, map: Orchard, plantings: [Planting]) -> List<LostCrop> {
-  proved require layout.only_gives_up_crops_of(map) and lists_every_change(plantings, layout, map)
-  claim lists_every_lost_crop(result, plantings, layout, map)
+pub fn list_lost_crops(
+  layout: Orchard,
+  original: Orchard,
+  plantings: [Planting],
+) -> List<LostCrop> {
+  proved require layout.only_gives_up_crops_of(original)
+    and lists_every_change(plantings, layout, original)
+  claim lists_every_lost_crop(result, plantings, layout, original)
 
   var lost = List<LostCrop>()
-  for variety in 0..map.varieties.size {
+  for variety in 0..original.varieties.size {
     invariant every id: Int {
       lost.any(entry => entry.variety == id)
-        == (id < variety and has_crop(map, id) and not has_crop(layout, id))
+        == (id < variety and has_crop(original, id) and not has_crop(layout, id))
     }
 
     count = plantings.count(planting => planting.replaces == variety)
-    prove if count > 0 { has_crop(map, variety) }
-    if count > 0 and not is_cropping(layout, variety) { lost.push(LostCrop { variety, count }) }
+    prove if count > 0 { has_crop(original, variety) }
+    if count > 0 and not crops_anywhere(layout, variety) { lost.push(LostCrop { variety, count }) }
   }
 
   lost
 }
 
-fn is_cropping(orchard: Orchard, variety: VarietyId) -> Bool {
+fn crops_anywhere(orchard: Orchard, variety: VarietyId) -> Bool {
   claim result == has_crop(orchard, variety)
 
   for row in 0..orchard.grid.row_count {
@@ -208,17 +215,17 @@ fn is_cropping(orchard: Orchard, variety: VarietyId) -> Bool {
 // A grower is never sent for more trees than the nursery has, or for a variety that was left out.
 pub proof fn no_order_exceeds_the_stock(
   layout: Orchard,
-  map: Orchard,
+  original: Orchard,
   plantings: [Planting],
   order: [OrderLine],
   line: OrderLine,
 ) {
-  require layout.only_gives_up_crops_of(map), layout.draws_on_stock_of(map)
-  require lists_every_change(plantings, layout, map)
+  require layout.only_gives_up_crops_of(original), layout.draws_on_stock_of(original)
+  require lists_every_change(plantings, layout, original)
   require orders_every_planting(order, plantings, layout), order.has(line)
-  claim if map.stock is some(supplies) {
+  claim if original.stock is some(supplies) {
     any supply in supplies {
-      supply.variety == map.varieties[line.variety].name
+      supply.variety == original.varieties[line.variety].name
         and (supply.count is none or (supply.count is some(count) and line.count <= count))
     }
   }

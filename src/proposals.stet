@@ -4,35 +4,35 @@ import ./grid { Position, is_before }
 import ./orchard { Orchard, VarietyId }
 import ./survey { serves }
 
-// The tree would have no donor, if the spot at `donor` had what the grower's map has there.
-spec fn depends_on(layout: Orchard, map: Orchard, tree: Position, donor: Position) -> Bool {
+// The tree would have no donor, if the spot at `donor` had what `original` has there.
+spec fn depends_on(layout: Orchard, original: Orchard, tree: Position, donor: Position) -> Bool {
   serves(layout, donor, tree)
-    and not serves(map, donor, tree)
+    and not serves(original, donor, tree)
     and every other: Position { other == donor or not serves(layout, other, tree) }
 }
 
-spec fn is_needless(layout: Orchard, map: Orchard, at: Position) -> Bool {
+spec fn is_needless(layout: Orchard, original: Orchard, at: Position) -> Bool {
   layout.grid.has(at)
-    and map.grid.has(at)
-    and layout.rows[at.row][at.column] != map.rows[at.row][at.column]
-    and every tree: Position { not depends_on(layout, map, tree, at) }
+    and original.grid.has(at)
+    and layout.rows[at.row][at.column] != original.rows[at.row][at.column]
+    and every tree: Position { not depends_on(layout, original, tree, at) }
 }
 
-// Some cropping tree depends on each spot that differs from the grower's map.
-pub spec fn needs_every_change(layout: Orchard, map: Orchard) -> Bool {
-  every at: Position { not is_needless(layout, map, at) }
+// Some cropping tree depends on each spot that differs from `original`.
+pub spec fn needs_every_change(layout: Orchard, original: Orchard) -> Bool {
+  every at: Position { not is_needless(layout, original, at) }
 }
 
 // `propose` is asked about each cropping spot, and about no other. What it proposes is passed
 // over once the variety has run out.
-pub fn adopt(map: Orchard, propose: fn(Position) -> VarietyId?) -> Orchard {
-  claim result.only_gives_up_crops_of(map) and result.draws_on_stock_of(map)
-  claim needs_every_change(result, map)
+pub fn adopt(original: Orchard, propose: fn(Position) -> VarietyId?) -> Orchard {
+  claim result.only_gives_up_crops_of(original) and result.draws_on_stock_of(original)
+  claim needs_every_change(result, original)
 
-  var layout = map
-  for row in 0..map.grid.row_count {
-    for column in 0..map.grid.column_count {
-      invariant layout.only_gives_up_crops_of(map) and layout.draws_on_stock_of(map)
+  var layout = original
+  for row in 0..original.grid.row_count {
+    for column in 0..original.grid.column_count {
+      invariant layout.only_gives_up_crops_of(original) and layout.draws_on_stock_of(original)
 
       at = Position { row, column }
       if layout.spot(at) is :crop(_) and propose(at) is some(variety) {
@@ -41,64 +41,64 @@ pub fn adopt(map: Orchard, propose: fn(Position) -> VarietyId?) -> Orchard {
     }
   }
 
-  give_back_needless(edit layout, map)
+  give_back_needless(edit layout, original)
   layout
 }
 
 // The search drops needless pollinizers itself, so this normally takes one pass and finds none.
-fn give_back_needless(edit layout: Orchard, map: Orchard) {
-  proved require layout.only_gives_up_crops_of(map) and layout.draws_on_stock_of(map)
-  claim layout.only_gives_up_crops_of(map) and layout.draws_on_stock_of(map)
-  claim needs_every_change(layout, map)
-  claim if needs_every_change(old layout, map) { layout == old layout }
+fn give_back_needless(edit layout: Orchard, original: Orchard) {
+  proved require layout.only_gives_up_crops_of(original) and layout.draws_on_stock_of(original)
+  claim layout.only_gives_up_crops_of(original) and layout.draws_on_stock_of(original)
+  claim needs_every_change(layout, original)
+  claim if needs_every_change(old layout, original) { layout == old layout }
 
-  while find_needless(layout, map) is some(at) { layout.give_back(at, map) }
+  while find_needless(layout, original) is some(at) { layout.give_back(at, original) }
 }
 
-fn find_needless(layout: Orchard, map: Orchard) -> Position? {
-  proved require layout.only_gives_up_crops_of(map)
+fn find_needless(layout: Orchard, original: Orchard) -> Position? {
+  proved require layout.only_gives_up_crops_of(original)
   claim if result is some(at) {
-    is_needless(layout, map, at)
+    is_needless(layout, original, at)
   } else {
-    needs_every_change(layout, map)
+    needs_every_change(layout, original)
   }
 
-  for row in 0..map.grid.row_count {
-    for column in 0..map.grid.column_count {
+  for row in 0..original.grid.row_count {
+    for column in 0..original.grid.column_count {
       invariant every at: Position {
-        if is_before(at, row, column) { not is_needless(layout, map, at) }
+        if is_before(at, row, column) { not is_needless(layout, original, at) }
       }
 
       spot = Position { row, column }
-      if layout.spot(spot) == map.spot(spot) { continue }
-      if find_dependent(layout, map, spot) is none { return spot }
+      if layout.spot(spot) == original.spot(spot) { continue }
+      if find_dependent(layout, original, spot) is none { return spot }
     }
   }
 
   none
 }
 
-fn find_dependent(layout: Orchard, map: Orchard, donor: Position) -> Position? {
-  proved require layout.only_gives_up_crops_of(map) and layout.grid.has(donor)
+fn find_dependent(layout: Orchard, original: Orchard, donor: Position) -> Position? {
+  proved require layout.only_gives_up_crops_of(original) and layout.grid.has(donor)
   claim if result is some(tree) {
-    depends_on(layout, map, tree, donor)
+    depends_on(layout, original, tree, donor)
   } else {
-    every tree: Position { not depends_on(layout, map, tree, donor) }
+    every tree: Position { not depends_on(layout, original, tree, donor) }
   }
 
   window = layout.grid.window(donor)
   for row in window.first_row..window.end_row {
     invariant every at: Position {
-      if at.row < row { not depends_on(layout, map, at, donor) }
+      if at.row < row { not depends_on(layout, original, at, donor) }
     }
 
     for column in window.first_column..window.end_column {
       invariant every at: Position {
-        if is_before(at, row, column) { not depends_on(layout, map, at, donor) }
+        if is_before(at, row, column) { not depends_on(layout, original, at, donor) }
       }
 
       tree = Position { row, column }
-      if not is_donor(layout, donor, tree) or is_donor(map, donor, tree) { continue }
+      if not is_donor(layout, donor, tree) or is_donor(original, donor, tree) { continue }
       if find_other_donor(layout, tree, donor) is none { return tree }
     }
   }

@@ -11,20 +11,20 @@ test "of two pollinizers that do the same work, one is given back" {
 }
 
 test "a pollinizer that does only what its crop did is given back" {
-  map = orchard_of("R>G G>J C>R C>G", ["R G J"])
-  variety = each(0..map.varieties.size)
-  expect adopt(map, at => if at.column == 0 { variety } else { none }) == map
+  original = orchard_of("R>G G>J C>R C>G", ["R G J"])
+  variety = each(0..original.varieties.size)
+  expect adopt(original, at => if at.column == 0 { variety } else { none }) == original
 }
 
 test "giving one spot back can make an earlier one needless" {
-  map = orchard_of("A>B", ["B B A"])
+  original = orchard_of("A>B", ["B B A"])
   proposal: List<VarietyId?> = [0, none, 1]  // *A B *B
-  expect adopt(map, at => proposal[at.column]) == map
+  expect adopt(original, at => proposal[at.column]) == original
 }
 
 fn adopt_crabs(stock: Str) -> Orchard {
-  map = with_stock(apple_orchard(["G G . G G . *C"]), stock)
-  adopt(map, at => if at.column is 1 | 4 { crab } else { none })
+  original = with_stock(apple_orchard(["G G . G G . *C"]), stock)
+  adopt(original, at => if at.column is 1 | 4 { crab } else { none })
 }
 
 test "each new pollinizer takes one tree from stock, and an old one takes none" {
@@ -41,7 +41,7 @@ test "nothing is planted beyond the stock, whatever is proposed" {
 }
 
 test "a pollinizer that's given back returns to stock" {
-  map = with_stock(apple_orchard(["G G G"]), "Crab:2")
-  expect adopt(map, at => if at.column != 1 { crab } else { none })
+  original = with_stock(apple_orchard(["G G G"]), "Crab:2")
+  expect adopt(original, at => if at.column != 1 { crab } else { none })
     == with_stock(apple_orchard(["G G *C"]), "Crab:1")
 }

@@ -61,8 +61,8 @@ test "after any changes, the count of displaced trees is up to date" (seed: u32)
 test "after any changes, the counts match the model's" (seed: u32) {
   description = random_description(seed, 5, 5)
   site = Site.new(Orchard.new(description))
-  map = Model.new(description)
-  var draft = Draft.new(site), model = copy map, rng = random.new(seed)
+  original = Model.new(description)
+  var draft = Draft.new(site), model = copy original, rng = random.new(seed)
   for _ in 0..12 {
     spot = rng.choice(site.crop_spots) else return
     index = model.trees.find_where(tree => tree.at == site.position_of(spot))
@@ -81,9 +81,9 @@ test "after any changes, the counts match the model's" (seed: u32) {
     model.trees[index].is_cropping = variety == site.no_variety
     expect draft.cost.unserved == model.count_unserved_with_hope()
     expect draft.cost.unserved + draft.cost.crops_given_up + model.survey().served.size
-      == map.count_unserved_with_hope() + map.survey().served.size
+      == original.count_unserved_with_hope() + original.survey().served.size
     for other, tree in model.trees {
-      expect draft.dependents[site.spot_at(tree.at)] == model.count_dependents(map, [other])
+      expect draft.dependents[site.spot_at(tree.at)] == model.count_dependents(original, [other])
     }
   }
 }

@@ -41,8 +41,8 @@ test "a group that's too long to find is left as it was" {
   expect chain_left(max_tries + 2) == max_tries + 2
 }
 
-fn model_of(draft: Draft, map: Model) -> Model {
-  var model = copy map
+fn model_of(draft: Draft, original: Model) -> Model {
+  var model = copy original
   for edit tree in model.trees {
     variety = draft.pollinizer[draft.site.spot_at(tree.at)] else continue
     (tree.variety, tree.is_cropping) = (variety, false)
@@ -74,11 +74,11 @@ test "after crops trade places, no needless group is left and no tree loses its 
     draft.plant(spots[index], site.original[spots[(index + 1) % count]])
   }
 
-  map = Model.new(description)
-  before = model_of(draft, map)
+  original = Model.new(description)
+  before = model_of(draft, original)
   drop_needless_groups(edit draft, site.crop_spots)
-  after = model_of(draft, map)
-  expect not after.has_needless_group(map)
+  after = model_of(draft, original)
+  expect not after.has_needless_group(original)
   for tree in before.trees.filter(each => each.is_cropping) {
     expect before.donors(tree).is_empty() or not after.donors(tree).is_empty()
   }

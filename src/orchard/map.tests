@@ -1,4 +1,4 @@
-import ./samples { apple_orchard, apples, at, describe_apples, with_stock }
+import ../samples { apple_orchard, at }
 
 test "a map has cropping trees, pollinizers and unusable spots" {
   orchard = apple_orchard(["G  *C .", " J\tJ *G "])
@@ -38,38 +38,4 @@ test "a line break between two words of a row is refused" {
 test "any white space may come before or after a row's words" {
   space = each(" ", "\t", "\n", "\r\n", "\u{c}")
   expect apple_orchard(["{space}G\t*C{space}", "G G"]) == apple_orchard(["G *C", "G G"])
-}
-
-fn with_variety(take extra: Variety) -> Orchard {
-  Orchard.new(Description { ..describe_apples(["G"]), varieties: apples() + [extra] })
-}
-
-test "varieties that can't be told apart, and pairings with no variety, are refused" {
-  gala = apples()[0]
-  expect with_variety(Variety { ..gala, code: "X" }) fails Problem.repeated_name("Gala")
-  expect with_variety(Variety { ..gala, name: "Cox" }) fails Problem.repeated_code("G")
-  expect with_variety(Variety {
-    ..gala,
-    name: "Cox",
-    code: "X",
-    fertilizes: ["gala"],
-  }) fails Problem.unknown_receiver("Cox", "gala")
-}
-
-test "a stock with an unknown or a repeated variety is refused" {
-  orchard = apple_orchard(["G"])
-  expect with_stock(orchard, "Crab:1 crab:1") fails Problem.unknown_stock("crab")
-  expect with_stock(orchard, "C") fails Problem.unknown_stock("C")
-  expect with_stock(orchard, "Crab:0 Rome Crab") fails Problem.repeated_stock("Crab")
-}
-
-test "each problem is worded for the grower" {
-  expect "{Problem.repeated_name("Gala")}" == "two varieties are named Gala"
-  expect "{Problem.repeated_code("G")}" == "two varieties have the code G"
-  expect "{Problem.unknown_receiver("Cox", "gala")}"
-    == `Cox fertilizes "gala", which isn't a variety`
-  expect "{Problem.unknown_stock("Cox")}" == `the stock has "Cox", which isn't a variety`
-  expect "{Problem.repeated_stock("Gala")}" == "the stock has Gala more than once"
-  expect "{Problem.empty_map}" == "the map has no spots"
-  expect "{Problem.uneven_row(2, 1, 3)}" == "row 2 has 1 spot, but row 1 has 3"
 }
