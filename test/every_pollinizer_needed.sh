@@ -2,45 +2,23 @@
 # Plans large orchards at the default effort with the built program, $PROGRAM, and works out from
 # the saved map alone that only cropping spots were given up, and none of them for nothing.
 set -eu
+. "$(dirname "$0")/helpers.sh"
 
-# Each pairing is two codes, of which the first fertilizes the second. The spots are 1 apart.
-codes='A B C D E X'
+# The audit has the same pairings as two codes each, of which the first fertilizes the second.
+varieties='A>B B>C C>D D>E E>A X>A,C'
 pairings='AB BC CD DE EA XA XC'
 
-# Writes map.txt, whose spots are drawn from the words in $3 by a generator that any awk repeats.
-draw_map() {
-  awk -v rows="$1" -v columns="$2" -v words="$3" 'BEGIN {
-    count = split(words, word, " ")
-    state = 1
-    for (row = 0; row < rows; row++) {
-      line = ""
-      for (column = 0; column < columns; column++) {
-        state = state * 16807 % 2147483647
-        line = line " " word[state % count + 1]
-      }
-      print line
+# Prints a map whose spots are drawn from the words in $3, by a generator that any awk repeats.
+draw_random_map() {
+  draw_map "$1" "$2" 0 | awk -v words="$3" '
+  BEGIN { count = split(words, word, " "); state = 1 }
+  {
+    for (spot = 1; spot <= NF; spot++) {
+      state = state * 16807 % 2147483647
+      $spot = word[state % count + 1]
     }
-  }' > map.txt
-}
-
-write_orchard() {
-  awk -v reach="$1" -v codes="$codes" -v pairings="$pairings" 'BEGIN {
-    print "{\"row_spacing\": 1, \"tree_spacing\": 1, \"max_distance\": " reach ","
-    print "\"min_shared_days\": 1, \"varieties\": ["
-    count = split(codes, code, " ")
-    for (i = 1; i <= count; i++) {
-      receivers = ""
-      for (j = 1; j <= count; j++) {
-        if (index(pairings, code[i] code[j])) receivers = receivers ",\"" code[j] "\""
-      }
-      print (i > 1 ? "," : "") "{\"name\": \"" code[i] "\", \"code\": \"" code[i] "\","
-      print "\"bloom\": {\"first\": \"2027-04-10\", \"last\": \"2027-04-20\"},"
-      print "\"fertilizes\": [" substr(receivers, 2) "]}"
-    }
-    print "], \"map\": ["
-  }
-  { print (NR > 1 ? ",\"" : "\"") $0 "\"" }
-  END { print "]}" }' map.txt > orchard.json
+    print
+  }'
 }
 
 # Compares map.txt with planned.txt, and prints how many cropping trees have no donor.
@@ -75,13 +53,14 @@ audit() {
   }' map.txt planned.txt
 }
 
-# Takes the rows, the spots in a row, the words to draw from and the farthest useful distance.
+# Takes the rows, the spots in a row, the words to draw from and the farthest useful distance. The
+# spots are 1 apart.
 try_orchard() {
-  draw_map "$1" "$2" "$3"
-  write_orchard "$4"
+  draw_random_map "$1" "$2" "$3" > map.txt
+  write_orchard "1 1 $4" "$varieties" < map.txt > orchard.json
   code=0
   "$PROGRAM" plan orchard.json --out planned.json > report.txt || code=$?
-  sed -n '/"map"/,$s/^ *"\([ *.A-Z]*\)",*$/\1/p' planned.json > planned.txt
+  read_saved_map planned.json > planned.txt
   unserved=$(audit "$4")
   echo "$1 by $2 of $3: $unserved unserved"
   [ "$code" -eq $((unserved > 0)) ]
