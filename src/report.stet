@@ -8,47 +8,68 @@ import ./reasons { Reason, Rejection }
 import ./survey { Served, Survey, Unserved }
 import ./varieties { shared_days }
 
-pub fn describe(orchard: Orchard, survey: Survey) -> Text { describe_with(orchard, survey, [], []) }
-
 // The long list comes first, so that what needs attention is left on the screen.
-fn describe_with(
-  orchard: Orchard,
-  survey: Survey,
-  order: [OrderLine],
-  plantings: [Planting],
-) -> Text {
-  in_stock = donors_in_stock(orchard)
-  sections = [
-    section("Donors", survey.served.map(entry => served_line(orchard, entry))),
-    "Layout (* pollinizer, . unusable, ! unserved)\n{draw_map(orchard, survey)}",
+pub fn describe(orchard: Orchard, survey: Survey) -> Text {
+  join_sections([
+    list_donors(orchard, survey),
+    draw_layout(orchard, survey),
     count_varieties(orchard),
-    section("Order", order.map(line => order_line(orchard, line))),
-    section("Planting", plantings.map(planting => planting_line(orchard, planting))),
-    section("Unserved", survey.unserved.map(entry => unserved_line(orchard, entry, in_stock))),
-    summarize(orchard, survey),
-  ]
-
-  sections.filter(text => not text.is_empty()).join("\n")
+    list_unserved(orchard, survey, donors_in_stock(orchard)),
+    join_lines(closing_lines(orchard, survey)),
+  ])
 }
 
-// The same, but it also says what to order and plant, why the planner didn't plant a donor that a
-// tree is said to lack, and which varieties are left with no crop.
+// The same for a plan's layout, with what to order and plant, and more closing lines.
 pub fn describe_plan(plan: Plan) -> Text {
-  var text = describe_with(plan.layout, plan.survey, plan.order, plan.plantings)
-  if not plan.survey.is_full() { text.add("No full layout was found.\n") }
-  in_stock = donors_in_stock(plan.layout)
+  layout = plan.layout
+  in_stock = donors_in_stock(layout)
+  join_sections([
+    list_donors(layout, plan.survey),
+    draw_layout(layout, plan.survey),
+    count_varieties(layout),
+    section("Order", plan.order.map(line => order_line(layout, line))),
+    section("Planting", plan.plantings.map(planting => planting_line(layout, planting))),
+    list_unserved(layout, plan.survey, in_stock),
+    join_lines(closing_lines(layout, plan.survey) + plan_closing_lines(plan, in_stock)),
+  ])
+}
+
+fn closing_lines(orchard: Orchard, survey: Survey) -> List<Text> {
+  usable = orchard.count_spots(spot => spot != :unusable).with_noun("usable spot", "usable spots")
+  pollinizers = orchard.count_spots(spot => spot is :pollinizer(_))
+  var lines: List<Text> = ["Pollinizers: {pollinizers} of {usable}."]
+  if orchard.prefer_own_row {
+    served = survey.served.size.with_noun("served tree", "served trees")
+    lines.push("Donor in another row: {survey.count_crossings()} of {served}.")
+  }
+
+  if survey.is_full() {
+    lines.push("Every cropping tree has a donor.")
+  } else {
+    count = survey.served.size + survey.unserved.size
+    cropping = count.with_noun("cropping tree", "cropping trees")
+    lines.push("Unserved: {survey.unserved.size} of {cropping}.")
+  }
+
+  lines
+}
+
+// Says why the planner didn't plant a donor that a tree is said to lack, and which varieties are
+// left with no crop.
+fn plan_closing_lines(plan: Plan, in_stock: [Bool]) -> List<Text> {
+  var lines = List<Text>()
+  if not plan.survey.is_full() { lines.push("No full layout was found.") }
   lacks_a_spot = plan.survey.unserved.any(entry => {
     entry.reason is :no_donor_in_reach(_) and in_stock[variety_at(plan.layout, entry.tree)]
   })
 
   if lacks_a_spot {
-    text.add(
-      "Where a donor is missing, the search found no spot in reach that could be spared for it.\n"
+    lines.push(
+      "Where a donor is missing, the search found no spot in reach that could be spared for it."
     )
   }
 
-  for lost in plan.lost_crops { text.add("{lost_crop_line(plan.layout, lost)}\n") }
-  text
+  lines + plan.lost_crops.map(lost => lost_crop_line(plan.layout, lost))
 }
 
 // Says for each variety whether one that suits it has a tree left.
@@ -56,8 +77,26 @@ fn donors_in_stock(orchard: Orchard) -> List<Bool> {
   List.filled_by(orchard.varieties.size, receiver => orchard.has_donor_in_stock(receiver))
 }
 
+fn join_sections(sections: [Text]) -> Text {
+  sections.filter(text => not text.is_empty()).join("\n")
+}
+
 fn section(title: Str, lines: [Text]) -> Text {
   if lines.is_empty() { "" } else { "{title}\n{lines.join("\n")}\n" }
+}
+
+fn join_lines(lines: [Text]) -> Text { "{lines.join("\n")}\n" }
+
+fn list_donors(orchard: Orchard, survey: Survey) -> Text {
+  section("Donors", survey.served.map(entry => served_line(orchard, entry)))
+}
+
+fn draw_layout(orchard: Orchard, survey: Survey) -> Text {
+  "Layout (* pollinizer, . unusable, ! unserved)\n{draw_map(orchard, survey)}"
+}
+
+fn list_unserved(orchard: Orchard, survey: Survey, in_stock: [Bool]) -> Text {
+  section("Unserved", survey.unserved.map(entry => unserved_line(orchard, entry, in_stock)))
 }
 
 fn variety_at(orchard: Orchard, at: Position) -> VarietyId {
@@ -159,23 +198,4 @@ fn count_varieties(orchard: Orchard) -> Text {
   }
 
   unicode.format_table(lines, [:left, :left, :right, :right])
-}
-
-fn summarize(orchard: Orchard, survey: Survey) -> Text {
-  usable = orchard.count_spots(spot => spot != :unusable)
-  pollinizers = orchard.count_spots(spot => spot is :pollinizer(_))
-  cropping = survey.served.size + survey.unserved.size
-  verdict = if survey.is_full() {
-    "Every cropping tree has a donor."
-  } else {
-    "Unserved: {survey.unserved.size} of {cropping.with_noun("cropping tree", "cropping trees")}."
-  }
-
-  var text = "Pollinizers: {pollinizers} of {usable.with_noun("usable spot", "usable spots")}.\n"
-  if orchard.prefer_own_row {
-    served = survey.served.size.with_noun("served tree", "served trees")
-    text.add("Donor in another row: {survey.count_crossings()} of {served}.\n")
-  }
-
-  "{text}{verdict}\n"
 }
