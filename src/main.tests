@@ -93,3 +93,14 @@ test "a reader that goes away ends the tool with 141" with scenarios {
     expect process.wait_for_exit(1m) == 141
   })
 }
+
+const readme: [u8] = embed "../README.md"
+const example: [u8] = embed "../examples/small.json"
+
+test "the README shows the whole of its example's file, and of its report" with scenarios {
+  expect readme.contains(concat(["```json\n", example, "```\n"]))
+  scenarios.run(main, autostart: false, files: [("small.json", example)], () => {
+    result = run_command("plan small.json")
+    expect result.exit_code == 0 and readme.contains("```text\n{result.stdout}```\n")
+  })
+}
