@@ -166,11 +166,12 @@ before anything is printed. So reading and saving the file, the report's words a
 codes, and that `--out` overwrites neither the input nor the report, are all only tested.
 
 **Your orchard is taken as you described it.**
-- It's proved that a description is refused exactly when a name, a code or a variety in stock is
-  repeated, a pairing, the stock or the map names no listed variety, the map is empty or uneven, or
-  a row has a line break between two words. Otherwise the orchard has your own lengths, days,
-  varieties, stock and `prefer_own_row`, and each spot is what its word in the map says.
-- Which fault is named is only tested, and so is the refusal of a bad value, such as a count below 0.
+- It's proved that, once its values are read, an orchard is refused exactly when a name, a code or a
+  variety in stock is repeated, a pairing, the stock or the map names no listed variety, the map is
+  empty or uneven, or a row has a line break between two words. Otherwise it has your own lengths,
+  days, varieties, stock and `prefer_own_row`, and each spot is what its word in the map says.
+- Which fault is named is only tested, and so is reading the values, which refuses a count below 0
+  or a bad date, for example.
 
 **A donor that's named really serves its tree.**
 - It's proved that the donor is another tree, in reach, whose variety suits the tree's.
